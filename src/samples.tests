@@ -1,0 +1,28 @@
+fn Sample.list(self) -> List<u32> {
+  var hashes = List<u32>()
+  @each_block(block => hashes.extend(block))
+  hashes
+}
+
+test "each hash is visited once, wherever the last block ends" {
+  size = each(1, block_size - 1, block_size, block_size + 1, 3 * block_size + 5)
+  hashes = List.filled_by(size, i => u32(3 * i))
+  expect Sample.listed(hashes).list() == hashes
+  expect Sample.sequence(size, 3).list() == hashes
+}
+
+test "a sequence wraps around at 2^32" {
+  expect Sample.sequence(4, 0x6000_0000).list() == [0, 0x6000_0000, 0xc000_0000, 0x2000_0000]
+}
+
+test "a seed repeats its hashes, and another seed gives others" {
+  expect Sample.random(5, 1).list() == Sample.random(9, 1).list()[..5]
+  expect not Set.of(Sample.random(99, 1).list()).has_any(Set.of(Sample.random(99, 2).list()))
+}
+
+test "each bit of a random hash is set about half the time" {
+  hashes = Sample.random(10_000, 1).list()
+  for bit in 0..32 {
+    expect 4800 <= hashes.count(hash => (hash >> bit) & 1 == 1) <= 5200
+  }
+}
