@@ -1,0 +1,29 @@
+import system { FakeDisk }
+
+with Fs, Disk, FileInfo, FileControl = FakeDisk.new()
+
+fn read_text(text: Str) -> Hashes {
+  io.save("hashes", text)
+  read_hashes(io.reader("hashes"))
+}
+
+test "any hash is read in decimal or hexadecimal" (hash: u32) {
+  expect parse_hash("{hash}") == hash
+  expect parse_hash("0x{hash.hex(8)}") == hash
+  expect parse_hash("0x{hash.hex(1)}".upper_ascii()) == hash
+}
+
+test "blank lines, spaces and line endings don't matter" {
+  expect read_text("010\r\n\n  0xFF\t\n \n4294967295") == [10, 255, 0xffff_ffff]
+}
+
+test "a line that isn't a 32-bit hash is refused by its number" {
+  too_large = ["4294967296", "0x100000000", "99999999999999999999"]
+  for line in too_large[..] + ["-1", "+1", "0x", "0x-1", "ff", "1 2", "1.0", "1,000", "# note"] {
+    expect read_text("1\n\n{line}\n2\n") fails Problem.not_a_hash(3)
+  }
+}
+
+test "a file with no hashes is refused" {
+  expect read_text(each("", "\n \n")) fails Problem.no_hashes
+}
