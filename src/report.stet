@@ -1,0 +1,44 @@
+// Lays out the results as text.
+import unicode
+import ./reduce { BucketCount, Method }
+import ./samples { Sample }
+import ./spread { Spread }
+
+pub data Row { method: Method, spread: Spread }
+
+// A heading and a table, for one bucket count.
+pub fn section(sample: Sample, count: BucketCount, rows: [Row]) -> Text {
+  header: List<Text> = ["method", "min", "max", "empty", "std dev"]
+  alignments = List<unicode.Align>.filled_by(header.size, i => if i == 0 { :left } else { :right })
+  heading(sample, count) + unicode.format_table([header] + rows.map(cells), alignments)
+}
+
+fn heading(sample: Sample, count: BucketCount) -> Text {
+  sizes = "{sample.size().with_noun("hash", "hashes")} in {count.with_noun("bucket")}"
+  mean = figure(spread.mean_load(sample, count))
+  deviation = figure(spread.random_deviation(sample, count))
+  "{sizes}: mean {mean}, std dev {deviation} if random\n"
+}
+
+fn cells(row: Row) -> List<Text> {
+  [
+    row.method.label,
+    row.spread.min_load.with_commas(),
+    row.spread.max_load.with_commas(),
+    row.spread.empty_buckets.with_commas(),
+    figure(row.spread.deviation),
+  ]
+}
+
+// Shows at least three significant digits, so that a small number never reads as zero.
+fn figure(number: F64) -> Text {
+  if number == 0.0 { return "0" }
+  var places = 0
+  while number * F64(10).powi(places) < 100.0 { places += 1 }
+  number.to_fixed(places).with_commas()
+}
+
+test "a figure has three significant digits, and all of its whole part" {
+  expect [0.0, 0.000_232_83, 0.5, 1.0, 31.607, 976.56, 1_234_567.8].map(figure)
+    == ["0", "0.000233", "0.500", "1.00", "31.6", "977", "1,234,568"]
+}
