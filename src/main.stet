@@ -5,13 +5,26 @@ import ./hash_file
 import ./reduce { BucketCount }
 import ./report
 import ./samples { Sample, SampleSize }
+import ./speed
 import ./spread
+
+// Nothing is timed until the whole command line has been accepted, with no count of zero in it.
+claim before speed.measure(_, _, _, _) {
+  any cli.read<Options>(_, _, _, _, _) returned options {
+    every count in options.buckets { count >= 1 }
+  }
+}
+
+claim never uses FineClock except [speed.measure]
 
 // Compares modulo, multiply-shift and mask as ways to map 32-bit hashes onto buckets.
 data Options {
-  buckets: List<BucketCount>,  // a bucket count to try
+  buckets: List<BucketCount>,   // a bucket count to try
+  time: TimePerMethod = 500ms,  // how long to time each method for each count
   source: Source,
 } where buckets.size > 0, "--buckets is needed"
+
+type TimePerMethod = Duration where it > 0s, "must be more than zero"
 
 type Source =
   | file(file: cli.FileOrDash)  // read a hash from each line, in decimal or as 0x hexadecimal
@@ -30,7 +43,10 @@ data SequenceOptions {
   step: u32 = 1,                      // the gap between neighbors, which wrap around at 2^32
 }
 
-Options is cli.Cli { buckets as "-b --buckets COUNT", source as "COMMAND" }
+Options is cli.Cli {
+  buckets as "-b --buckets COUNT", time as "-t --time", source as "COMMAND"
+}
+
 RandomOptions is cli.Cli { hashes as "-n --hashes N" }
 SequenceOptions is cli.Cli { hashes as "-n --hashes N", step as "--step STEP" }
 
@@ -42,9 +58,15 @@ fn load_sample(source: Source) -> Sample {
   }
 }
 
-fn compare_methods(sample: Sample, count: BucketCount) -> List<report.Row> {
-  reduce.methods_for(count).map(method => {
-    report.Row { method, spread: spread.measure(method, sample, count) }
+fn compare_methods(sample: Sample, count: BucketCount, time: TimePerMethod) -> List<report.Row> {
+  methods = reduce.methods_for(count)
+  speeds = speed.measure(methods, sample, count, time)
+  List.filled_by(methods.size, i => {
+    report.Row {
+      method: methods[i],
+      speed: speeds[i],
+      spread: spread.measure(methods[i], sample, count),
+    }
   })
 }
 
@@ -52,8 +74,9 @@ fn main() -> u8 {
   options = cli.read<Options>("hashbench") catch e { return cli.report(e) }
   sample = load_sample(options.source) catch e { return io.report(1, "hashbench: {e}") }
   for index, count in options.buckets {
+    rows = compare_methods(sample, count, options.time)
     gap = if index > 0 { "\n" } else { "" }
-    io.write_stdout(gap + report.section(sample, count, compare_methods(sample, count))) catch e {
+    io.write_stdout(gap + report.section(sample, count, rows)) catch e {
       return io.report(1, "hashbench: the report is incomplete: {e}")
     }
   }

@@ -12,17 +12,18 @@ fn with_tool(scene: fn()) {
 
 // In 3 buckets, the loads are 3, 1, 0 by modulo and 2, 1, 1 by multiply-shift. In 4 buckets,
 // they're 3, 1, 0, 0 by modulo or mask, and 2, 0, 1, 1 by multiply-shift.
+// The simulated clock stands still, so every time is 0.
 const good_report = """
   4 hashes in 3 buckets: mean 1.33, std dev 0.943 if random
-  method          min  max  empty  std dev
-  modulo            0    3      1     1.25
-  multiply-shift    1    2      0    0.471
+  method          ns/hash  noise  min  max  empty  std dev
+  modulo                0     0%    0    3      1     1.25
+  multiply-shift        0     0%    1    2      0    0.471
 
   4 hashes in 4 buckets: mean 1.00, std dev 0.866 if random
-  method          min  max  empty  std dev
-  modulo            0    3      2     1.22
-  multiply-shift    0    2      1    0.707
-  mask              0    3      2     1.22
+  method          ns/hash  noise  min  max  empty  std dev
+  modulo                0     0%    0    3      2     1.22
+  multiply-shift        0     0%    0    2      1    0.707
+  mask                  0     0%    0    3      2     1.22
 
   """
 
@@ -66,6 +67,13 @@ test "a run needs a count and some hashes" with scenarios {
     expect run_command("random") == refusal(2, "--buckets is needed (see --help)")
     expect run_command("-b 4") == refusal(2, "a command is needed (see --help)")
     expect run_command("-b 4 random -n 0") == refusal(2, "--hashes must be at least 1 (see --help)")
+  })
+}
+
+test "there has to be some time to measure in" with scenarios {
+  with_tool(() => {
+    expect run_command("-b 4 -t 0s file good")
+      == refusal(2, "--time: must be more than zero (see --help)")
   })
 }
 

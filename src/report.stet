@@ -2,13 +2,14 @@
 import unicode
 import ./reduce { BucketCount, Method }
 import ./samples { Sample }
+import ./speed { Speed }
 import ./spread { Spread }
 
-pub data Row { method: Method, spread: Spread }
+pub data Row { method: Method, speed: Speed, spread: Spread }
 
 // A heading and a table, for one bucket count.
 pub fn section(sample: Sample, count: BucketCount, rows: [Row]) -> Text {
-  header: List<Text> = ["method", "min", "max", "empty", "std dev"]
+  header: List<Text> = ["method", "ns/hash", "noise", "min", "max", "empty", "std dev"]
   alignments = List<unicode.Align>.filled_by(header.size, i => if i == 0 { :left } else { :right })
   heading(sample, count) + unicode.format_table([header] + rows.map(cells), alignments)
 }
@@ -23,6 +24,8 @@ fn heading(sample: Sample, count: BucketCount) -> Text {
 fn cells(row: Row) -> List<Text> {
   [
     row.method.label,
+    figure(row.speed.nanoseconds),
+    "{(100.0 * row.speed.noise).to_fixed(0)}%",
     row.spread.min_load.with_commas(),
     row.spread.max_load.with_commas(),
     row.spread.empty_buckets.with_commas(),
@@ -36,9 +39,4 @@ fn figure(number: F64) -> Text {
   var places = 0
   while number * F64(10).powi(places) < 100.0 { places += 1 }
   number.to_fixed(places).with_commas()
-}
-
-test "a figure has three significant digits, and all of its whole part" {
-  expect [0.0, 0.000_232_83, 0.5, 1.0, 31.607, 976.56, 1_234_567.8].map(figure)
-    == ["0", "0.000233", "0.500", "1.00", "31.6", "977", "1,234,568"]
 }

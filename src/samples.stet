@@ -39,3 +39,8 @@ pub fn Sample.each_block(self, visit: fn([u32])) {
     visit(block[..size])
   }
 }
+
+// One block of hashes from evenly spaced places in the sample. A shorter sample's are repeated.
+pub fn Sample.excerpt(self) -> List<u32> {
+  List.filled_by(block_size, i => @hash_at(Int(i128(i) * @size() / block_size)))
+}

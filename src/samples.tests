@@ -26,3 +26,10 @@ test "each bit of a random hash is set about half the time" {
     expect 4800 <= hashes.count(hash => (hash >> bit) & 1 == 1) <= 5200
   }
 }
+
+test "an excerpt is one block, drawn evenly from a sample of any size" {
+  expect Sample.sequence(10 * block_size, 1).excerpt() == Sample.sequence(block_size, 10).list()
+  expect Sample.listed([5, 6]).excerpt()
+    == List.filled(block_size / 2, u32(5)) + List.filled(block_size / 2, u32(6))
+  expect Sample.random(Int.max_value(), 1).excerpt().size == block_size
+}

@@ -18,16 +18,23 @@ expect_line() {
   grep -qE -- "$2" "$1" || { echo "expected '$2' in $1, but got: $(cat "$1")"; exit 1; }
 }
 
+# A time for one hash, and its noise.
+timing='+[0-9]+\.[0-9]+ +[0-9]+%'
+
 # Multiples of 4,096 that cover the whole range fill multiply-shift's buckets evenly, while their
 # low bits are all the same.
 seq 0 4096 4294967295 > hashes
-expect_exit 0 -b 1024 -b 4294967296 file hashes
-expect_line out '^modulo +0 +1,048,576 +1,023 '
-expect_line out '^mask +0 +1,048,576 +1,023 '
-expect_line out '^multiply-shift +1,024 +1,024 +0 '
-expect_line out '^multiply-shift +0 +1 +4,293,918,720 '
+expect_exit 0 -t 50ms -b 1024 -b 4294967296 file hashes
+expect_line out "^modulo $timing +0 +1,048,576 +1,023 "
+expect_line out "^mask $timing +0 +1,048,576 +1,023 "
+expect_line out "^multiply-shift $timing +1,024 +1,024 +0 "
+expect_line out "^multiply-shift $timing +0 +1 +4,293,918,720 "
 
-expect_exit 2 -b 1024 -b 0 file hashes
+# No core writes 500 buckets in a nanosecond, so such a time means that the work was optimized away.
+awk '/%/ && $2 < 0.002 { print "too fast to be true: " $0; exit 1 }' out
+
+# If the first count were timed before the second was checked, this would take hours.
+expect_exit 2 -t 1h -b 1024 -b 0 file hashes
 expect_line err 'must be 1 to 4294967296'
 test ! -s out
 
