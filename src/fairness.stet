@@ -27,7 +27,6 @@ pub proof fn load_is_an_even_share(bucket: Int, count: BucketCount) {
   claim load_below(hash_space, bucket, count) >= 1
 
   load_is_a_run(hash_space, bucket, count)
-  run_length(bucket, count)
 }
 
 // The lowest hash that lands in this bucket.
@@ -40,12 +39,4 @@ proof fn load_is_a_run(end: Int, bucket: Int, count: BucketCount) {
     == min(end, run_start(bucket + 1, count)) - min(end, run_start(bucket, count))
 
   if end > 0 { load_is_a_run(end - 1, bucket, count) }
-}
-
-proof fn run_length(bucket: Int, count: BucketCount) {
-  require 0 <= bucket < count
-  claim run_start(bucket + 1, count) <= hash_space
-  claim hash_space / count
-    <= run_start(bucket + 1, count) - run_start(bucket, count)
-    <= hash_space.ceil_div(count)
 }
