@@ -15,3 +15,15 @@
 4. If I ask for zero buckets, I'm refused before anything is timed.
 5. The spread that I'm shown counts each of my hashes once, and each bucket, even an empty one.
 6. A line of my file that isn't a 32-bit hash is refused, and never skipped or cut down to fit.
+
+## Other rules
+- The exit code is 2 for a wrong command line, and 1 if the hashes can't be read or the report can't
+  be written.
+- One bad count refuses the whole run. Counts are reported in the order given, repeats included.
+- In a file, blank lines and spaces around a hash are ignored, and a leading zero doesn't mean octal.
+  A sample with no hashes is refused.
+- A sequence wraps around at 2^32. `--step` and `--seed` are 1 by default, and a seed always gives
+  the same hashes.
+- A sample of fewer than 2,048 hashes is repeated for timing, but not for the spread.
+- The count is never a constant to the timed code, so modulo really divides, even by a power of two.
+- A count of 2^32 doesn't fit in 32 bits, so it's timed with 64-bit arithmetic, which is slower.
