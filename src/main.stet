@@ -6,7 +6,7 @@ import ./reduce { BucketCount }
 import ./report
 import ./samples { Sample, SampleSize }
 import ./speed
-import ./spread
+import ./survey { Survey }
 
 // Nothing is timed until the whole command line has been accepted, with no count of zero in it.
 claim before speed.measure(_, _, _, _) {
@@ -58,23 +58,27 @@ fn load_sample(source: Source) -> Sample {
   }
 }
 
-fn compare_methods(sample: Sample, count: BucketCount, time: TimePerMethod) -> List<report.Row> {
+fn compare_methods(
+  sample: Sample,
+  spreads: Survey,
+  count: BucketCount,
+  time: TimePerMethod,
+) -> List<report.Row> {
   methods = reduce.methods_for(count)
   speeds = speed.measure(methods, sample, count, time)
   List.filled_by(methods.size, i => {
-    report.Row {
-      method: methods[i],
-      speed: speeds[i],
-      spread: spread.measure(methods[i], sample, count),
-    }
+    report.Row { method: methods[i], speed: speeds[i], spread: spreads.get(methods[i], count) }
   })
 }
 
 fn main() -> u8 {
   options = cli.read<Options>("hashbench") catch e { return cli.report(e) }
   sample = load_sample(options.source) catch e { return io.report(1, "hashbench: {e}") }
+
+  // All the counting comes first, so that it can't disturb the timing.
+  spreads = survey.run(sample, options.buckets)
   for index, count in options.buckets {
-    rows = compare_methods(sample, count, options.time)
+    rows = compare_methods(sample, spreads, count, options.time)
     gap = if index > 0 { "\n" } else { "" }
     io.write_stdout(gap + report.section(sample, count, rows)) catch e {
       return io.report(1, "hashbench: the report is incomplete: {e}")

@@ -34,7 +34,7 @@ fn cells(row: Row) -> List<Text> {
 }
 
 // Shows at least three significant digits, so that a small number never reads as zero.
-fn figure(number: F64) -> Text {
+pub fn figure(number: F64) -> Text {
   if number == 0.0 { return "0" }
   var places = 0
   while number * F64(10).powi(places) < 100.0 { places += 1 }

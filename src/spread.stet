@@ -1,4 +1,5 @@
 // How evenly a method fills the buckets. A bucket's load is the number of hashes that land in it.
+// This is the plain count, which says what the quicker ways in survey.stet have to report.
 import sorted/numbers
 import ./batch
 import ./reduce { BucketCount, Method }

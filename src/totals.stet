@@ -1,0 +1,53 @@
+// Exact totals over the buckets' loads. They don't depend on the order in which loads are added.
+import ./reduce { BucketCount }
+import ./spread { Spread }
+
+// Empty buckets are left out, since there may be billions of them.
+pub data Totals {
+  hashes: Int = 0,
+  used_buckets: Int = 0,
+  min_load: Int = Int.max_value(),
+  max_load: Int = 0,
+  sum_of_squares: i128 = 0,
+}
+
+// Adds this many buckets, which each have this load.
+pub inline fn Totals.add(edit self, load: Int, buckets: Int = 1) {
+  if load == 0 or buckets == 0 { return }
+  @merge(Totals {
+    hashes: load * buckets,
+    used_buckets: buckets,
+    min_load: load,
+    max_load: load,
+    sum_of_squares: i128(load * buckets) * load,
+  })
+}
+
+pub inline fn Totals.merge(edit self, other: Totals) {
+  @hashes += other.hashes
+  @used_buckets += other.used_buckets
+  @min_load = min(@min_load, other.min_load)
+  @max_load = max(@max_load, other.max_load)
+  @sum_of_squares += other.sum_of_squares
+}
+
+pub fn Totals.spread(self, count: BucketCount) -> Spread {
+  // The squared error is sum_of_squares - hashes² / count. Those two nearly cancel, so the whole
+  // part is subtracted in integers.
+  square = i128(@hashes) * @hashes
+  whole = @sum_of_squares - square / count
+  rest = Int(square % count)
+  squared_error = if rest == 0 {
+    F64(whole)
+  } else {
+    F64(whole - 1) + F64(count - rest) / F64(count)
+  }
+
+  empty_buckets = count - @used_buckets
+  Spread {
+    min_load: if empty_buckets > 0 { 0 } else { @min_load },
+    max_load: @max_load,
+    empty_buckets,
+    deviation: (squared_error / F64(count)).sqrt(),
+  }
+}
