@@ -1,5 +1,6 @@
 // The command line. It's checked, and the whole sample is read, before any hash is reduced.
 import cli
+import cores
 import io
 import ./hash_file
 import ./reduce { BucketCount }
@@ -76,7 +77,7 @@ fn main() -> u8 {
   sample = load_sample(options.source) catch e { return io.report(1, "hashbench: {e}") }
 
   // All the counting comes first, so that it can't disturb the timing.
-  spreads = survey.run(sample, options.buckets)
+  spreads = survey.run(sample, options.buckets, cores.count())
   for index, count in options.buckets {
     rows = compare_methods(sample, spreads, count, options.time)
     gap = if index > 0 { "\n" } else { "" }

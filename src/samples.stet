@@ -1,5 +1,6 @@
 // The hashes to reduce. A generated sample is never stored, so it can be larger than memory.
 import random
+import cpu/simd512
 
 pub type SampleSize = Int where it >= 1
 pub type Hashes = List<u32> where it.size >= 1
@@ -12,13 +13,6 @@ pub type Sample =
 // A block and its buckets take 16 KB together, so both stay in the first-level cache.
 pub const block_size = 2048
 
-pub fn Sample.size(self) -> SampleSize {
-  match self {
-    :listed(hashes) => hashes.size
-    :random(size, _) | :sequence(size, _) => size
-  }
-}
-
 inline fn Sample.hash_at(self, index: Int) -> u32 {
   match self {
     :listed(hashes) => hashes[index]
@@ -30,17 +24,72 @@ inline fn Sample.hash_at(self, index: Int) -> u32 {
   }
 }
 
-// Passes every hash to `visit`, in order, in blocks of at most `block_size`.
-pub fn Sample.each_block(self, visit: fn([u32])) {
-  var block = [u32(0); block_size]
-  for start in 0..@size() by block_size {
-    size = min(block_size, @size() - start)
-    for i in 0..size { block[i] = @hash_at(start + i) }
-    visit(block[..size])
+// Hashes that can be gone through in parts, each by its own core.
+pub trait Source {
+  size(self) -> SampleSize
+
+  // Passes one part's hashes to `visit`, in blocks of at most `block_size`.
+  each_block_of_part(self, part: Int, parts: Int, visit: fn([u32]))
+}
+
+pub Sample is Source {
+  fn size(self) -> SampleSize {
+    match self {
+      :listed(hashes) => hashes.size
+      :random(size, _) | :sequence(size, _) => size
+    }
+  }
+
+  fn each_block_of_part(self, part: Int, parts: Int, visit: fn([u32])) {
+    (first, end) = (share(@size(), part, parts), share(@size(), part + 1, parts))
+    var block = [u32(0); block_size]
+    for start in first..end by block_size {
+      size = min(block_size, end - start)
+      match self {
+        :listed(hashes) => block[..size].copy_from(hashes[start..start + size])
+        :random(_, seed) => fill_random(seed, start, edit block[..size])
+        :sequence(_, step) => fill_sequence(step, start, edit block[..size])
+      }
+
+      visit(block[..size])
+    }
   }
 }
 
+// How much of `total` the first few of some equal parts have.
+pub fn share(total: Int, first_parts: Int, parts: Int) -> Int {
+  Int(i128(total) * first_parts / parts)
+}
+
+const golden_gamma: u64 = 0x9e37_79b9_7f4a_7c15
+
+// Gives `hash_at`'s hashes. A stream's first number depends on just the second of its four words of
+// SplitMix64, and those words' inputs are evenly spaced. Stepping along them saves a third of the
+// time.
+simd fn fill_random(seed: u64, start: Int, edit hashes: [u32]) {
+  simd512.enable()
+  var input = seed +% (u64.wrap(start) *% 4 +% 2) *% golden_gamma
+  for edit hash in hashes {
+    var word = (input ^ (input >> 30)) *% 0xbf58_476d_1ce4_e5b9
+    word = (word ^ (word >> 27)) *% 0x94d0_49bb_1331_11eb
+    word ^= word >> 31
+    hash = u32(((word *% 5).rotate_left(7) *% 9) >> 32)
+    input = input +% golden_gamma *% 4
+  }
+}
+
+simd fn fill_sequence(step: u32, start: Int, edit hashes: [u32]) {
+  var next = u32.wrap(start) *% step
+  for edit hash in hashes {
+    hash = next
+    next = next +% step
+  }
+}
+
+// Passes every hash to `visit`, in order, in blocks of at most `block_size`.
+pub fn Sample.each_block(self, visit: fn([u32])) { @each_block_of_part(0, 1, visit) }
+
 // One block of hashes from evenly spaced places in the sample. A shorter sample's are repeated.
 pub fn Sample.excerpt(self) -> List<u32> {
-  List.filled_by(block_size, i => @hash_at(Int(i128(i) * @size() / block_size)))
+  List.filled_by(block_size, i => @hash_at(share(@size(), i, block_size)))
 }

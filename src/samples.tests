@@ -33,3 +33,22 @@ test "an excerpt is one block, drawn evenly from a sample of any size" {
     == List.filled(block_size / 2, u32(5)) + List.filled(block_size / 2, u32(6))
   expect Sample.random(Int.max_value(), 1).excerpt().size == block_size
 }
+
+test "a block of random hashes is the library's streams' first numbers" (seed: u64, start: Size) {
+  var block = [u32(0); 37]
+  fill_random(seed, start, edit block)
+  for i, hash in block {
+    expect hash == Sample.random(Int.max_value(), seed).hash_at(start + i)
+  }
+}
+
+test "the parts of a sample make up the whole" {
+  size = each(1, 2, 2 * block_size + 5)
+  sample = each(Sample.random(size, 7), Sample.sequence(size, 0x6000_0001))
+  var hashes = List<u32>()
+  for part in 0..3 {
+    sample.each_block_of_part(part, 3, block => hashes.extend(block))
+  }
+
+  expect hashes == List.filled_by(size, i => sample.hash_at(i))
+}

@@ -1,10 +1,14 @@
 // Finds the spreads for all of a run's counts, by the quickest way that suits the sample. Whichever
 // it takes, the report shows what the plain count in spread.stet would have it show.
+import parallel
+import ./counters { Counters }
+import ./families { Family }
 import ./progression { Progression }
 import ./reduce { BucketCount, Method }
 import ./report
-import ./samples { Sample }
+import ./samples { Sample, Source }
 import ./spread { Spread }
+import ./streaming { Table }
 import ./totals { Totals }
 
 // A mask is only compared where it's proved to agree with modulo, so it needs no count of its own.
@@ -19,19 +23,77 @@ pub fn Survey.get(self, method: Method, count: BucketCount) -> Spread {
   @spreads.get((counted, count)) else panic("every count was surveyed")
 }
 
-pub fn run(sample: Sample, counts: [BucketCount]) -> Survey {
-  var found = Map<(Method, Int), Totals>()
+type Found = Map<(Method, Int), Totals>
+
+// Each worker has tables of its own, so more of them would cost memory and gain little.
+const max_workers = 8
+
+// Fewer hashes than this aren't worth starting a thread for.
+const min_hashes_per_worker = 1 << 16
+
+// With more buckets for each hash than this, sorting the hashes is quicker than reading the table.
+const max_buckets_per_hash = 128
+
+// Tables share a pass over the hashes while together they have at most this many buckets.
+const max_buckets_per_pass = 1 << 22
+
+pub fn run(sample: Sample, counts: [BucketCount], cores: Int) -> Survey {
+  require cores >= 1
+
+  var found = Found()
   if sample is :sequence(size, step) and Progression.of_sequence(size, step) is some(terms) {
     for count in counts {
       for method in counted_methods { found[(method, count)] = terms.totals(method, count) }
     }
+  } else {
+    workers = min(min(cores, max_workers), sample.size().ceil_div(min_hashes_per_worker))
+    dense = counts.filter(count => count / max_buckets_per_hash <= sample.size())
+    stream(sample, with_each_method(families.of_counts(dense)), workers, edit found)
   }
 
   settle(sample, counts, found)
 }
 
+data Job { method: Method, family: Family }
+
+fn with_each_method(all: [Family]) -> List<Job> {
+  all.flat_map(family => counted_methods.map(method => Job { method, family }))
+}
+
+fn stream<S: Source>(source: S, jobs: [Job], workers: Int, edit found: Found) {
+  require workers >= 1
+
+  var start = 0
+  while start < jobs.size {
+    var end = start + 1
+    while end < jobs.size
+        and jobs[start..end + 1].sum(job => Int(job.family.size)) <= max_buckets_per_pass {
+      end += 1
+    }
+
+    tables = jobs[start..end].map(job => Table { method: job.method, size: job.family.size })
+    for i, counters in streaming.count(source, tables, workers) {
+      record(jobs[start + i], counters, edit found)
+    }
+
+    start = end
+  }
+}
+
+// Finds each count's totals from its family's table.
+fn record(job: Job, counters: Counters, edit found: Found) {
+  all_totals = parallel.map(job.family.counts, count => {
+    if count == counters.size() { return counters.totals() }
+    var coarser = Counters.new(count)
+    coarser.fold_in_table(job.method, counters)
+    coarser.totals()
+  })
+
+  for i, count in job.family.counts { found[(job.method, count)] = all_totals[i] }
+}
+
 // Turns totals into spreads, and leaves the rest to the plain count.
-fn settle(sample: Sample, counts: [BucketCount], found: Map<(Method, Int), Totals>) -> Survey {
+fn settle(sample: Sample, counts: [BucketCount], found: Found) -> Survey {
   var spreads = Map<(Method, Int), Spread>()
   for count in Set.of(counts) {
     for method in counted_methods {

@@ -3,7 +3,7 @@ import ./reduce { hash_space }
 type SmallCount = Int where 1 <= it <= 40
 
 fn expect_plain_report(sample: Sample, counts: [BucketCount]) {
-  survey = run(sample, counts)
+  survey = run(sample, counts, 3)
   for count in counts {
     for method in reduce.methods_for(count) {
       (fast, plain) = (survey.get(method, count), spread.measure(method, sample, count))
@@ -25,4 +25,13 @@ test "a deviation that's on the edge of two figures is left to the plain count" 
   for load in [4, 2] { totals.add(load) }
   expect totals.spread(18).deviation == 1.0 and is_in_doubt(totals, 18)
   expect not is_in_doubt(totals, 17) and not is_in_doubt(totals, 6)
+}
+
+test "a list is reported as by the plain count" (hashes: List<u32>, counts: List<SmallCount>) {
+  all_counts: List<BucketCount> = counts.first_items(5).map(count => Int(count))
+  expect_plain_report(:listed(hashes + [7]), all_counts + [128, hash_space])
+}
+
+test "tables that need several passes are reported as by the plain count" {
+  expect_plain_report(:random(20_000, 1), [12, 1000, 1024, 1_000_003, 1 << 21])
 }

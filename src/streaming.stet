@@ -1,0 +1,79 @@
+// Counts into several tables in one pass over the hashes, of which each core takes a part.
+import parallel
+import cpu/simd512
+import ./counters { Counters }
+import ./reduce { BucketCount, Method, hash_space }
+import ./samples { Source, block_size }
+
+pub data Table { method: Method, size: BucketCount }
+
+pub fn count<S: Source>(source: S, tables: [Table], workers: Int) -> List<Counters> {
+  require workers >= 1
+
+  // The workers' tables are merged before many of their loads pass a byte, where a bucket starts to
+  // take nine. Small tables aren't worth stopping for.
+  largest = tables.map(table => Int(table.size)).max() else 0
+  rounds = source.size().ceil_div(max(1 << 30, 128 * largest * workers))
+
+  var merged = List<Counters>()
+  for round in 0..rounds {
+    parts = parallel.filled_by(workers, worker => {
+      count_part(source, round * workers + worker, rounds * workers, tables)
+    })
+
+    for part in take parts {
+      if merged.is_empty() {
+        merged = part
+      } else {
+        merged.parallel_each((i, edit total) => total.fold_in_table(tables[i].method, part[i]))
+      }
+    }
+  }
+
+  merged
+}
+
+fn count_part<S: Source>(source: S, part: Int, parts: Int, tables: [Table]) -> List<Counters> {
+  var counters = tables.map(table => Counters.new(table.size)), buckets = [u32(0); block_size]
+  source.each_block_of_part(part, parts, hashes => {
+    for i, table in tables {
+      find_buckets(table.method, hashes, table.size, edit buckets[..hashes.size])
+      counters[i].count(buckets[..hashes.size])
+    }
+  })
+
+  counters
+}
+
+// Gives the timed loop's buckets, but with no division for modulo.
+pub simd fn find_buckets(method: Method, hashes: [u32], count: BucketCount, edit buckets: [u32]) {
+  require buckets.size == hashes.size
+  tested claim every i in 0..hashes.size { buckets[i] == method.bucket(hashes[i], count) }
+
+  simd512.enable()
+  narrow_count = u32.of(count) else {
+    buckets.copy_from(hashes)
+    return
+  }
+
+  if method is :modulo {
+    reciprocal = u32.max_value() / narrow_count
+    for i, hash in hashes { buckets[i] = remainder(hash, narrow_count, reciprocal) }
+  } else if method is :multiply_shift {
+    for i, hash in hashes {
+      buckets[i] = Method.multiply_shift.bucket(hash, narrow_count)
+    }
+  } else {
+    for i, hash in hashes { buckets[i] = Method.mask.bucket(hash, narrow_count) }
+  }
+}
+
+inline fn remainder(hash: u32, count: u32, reciprocal: u32) -> u32 {
+  require count >= 1, reciprocal == (hash_space - 1) / count
+  tested claim result == hash % count
+
+  // The quotient is right, or one too small.
+  quotient = u32((u64(hash) * u64(reciprocal)) >> 32)
+  rest = hash -% quotient *% count
+  min(rest, rest -% count)
+}
