@@ -1,0 +1,124 @@
+// A sample's hashes, grouped by their top 12 bits. Under either method, a group's buckets are a run
+// of at most 2^20 neighbors, so this one grouping keeps the counting for every count in the cache.
+import parallel
+import cpu/simd512
+import ./samples { Sample, SampleSize, Source, block_size, share }
+
+const low_bits = 20
+pub const group_width = 1 << low_bits
+pub const group_count = 1 << (32 - low_bits)
+
+// A group takes room in a store by the chunk. A hash takes three bytes, as its group has the rest.
+const chunk_size = 128
+const hash_bytes = 3
+const chunk_bytes = chunk_size * hash_bytes
+
+// With no more hashes than this in a store, a position there fits in 32 bits.
+const max_store_size = 1 << 31
+
+// How many hashes ahead a store's memory is fetched as it's written, and chunks as it's read.
+const write_ahead = 24
+const read_ahead = 4
+
+// One worker's hashes. `chunks` lists each group's chunks. All are full but the last, whose first
+// free position is in `ends`.
+type Store { bytes: List<u8>, chunks: List<List<u32>>, ends: [u32; group_count], used_chunks: u32 }
+
+pub type Groups { stores: List<Store>, hashes: SampleSize }
+
+pub fn Groups.of(sample: Sample, workers: Int) -> Groups {
+  require workers >= 1
+
+  parts = max(workers, sample.size().ceil_div(max_store_size))
+  stores = parallel.filled_by(parts, part => {
+    var store = Store.new(sample.size().ceil_div(parts))
+    sample.each_block_of_part(part, parts, block => store.add(block))
+    store
+  })
+
+  Groups { stores, hashes: sample.size() }
+}
+
+// Passes one group's hashes to `visit`, in blocks of at most `block_size`.
+pub fn Groups.each_block_of_group(
+  self,
+  group: Int,
+  edit block: [u32; block_size],
+  visit: fn([u32]),
+) {
+  for store in @stores { store.each_block(group, edit block, visit) }
+}
+
+pub Groups is Source {
+  fn size(self) -> SampleSize { @hashes }
+
+  fn each_block_of_part(self, part: Int, parts: Int, visit: fn([u32])) {
+    total = @stores.size * group_count
+    var block = [u32(0); block_size]
+    for i in share(total, part, parts)..share(total, part + 1, parts) {
+      @stores[i / group_count].each_block(i % group_count, edit block, visit)
+    }
+  }
+}
+
+fn Store.new(capacity: Size) -> Store {
+  var store = Store {
+    bytes: List.filled((capacity / chunk_size + group_count) * chunk_bytes, u8(0)),
+    chunks: List.filled(group_count, List<u32>()),
+    ends: [0; group_count],
+    used_chunks: 0,
+  }
+
+  for group in 0..group_count { store.start_chunk(group) }
+  store
+}
+
+fn Store.start_chunk(edit self, group: Int) {
+  @chunks[group].push(@used_chunks)
+  @ends[group] = @used_chunks * chunk_size
+  @used_chunks += 1
+}
+
+simd fn Store.add(edit self, hashes: [u32]) {
+  for i, hash in hashes {
+    if hashes.get(i + write_ahead) is some(later) {
+      @bytes.prefetch(Int(@ends[Int(later >> low_bits)]) * hash_bytes + hash_bytes)
+    }
+
+    group = Int(hash >> low_bits)
+    position = Int(@ends[group])
+    edit slot = @bytes[position * hash_bytes..][..hash_bytes]
+    slot.store_le16(0, u16.wrap(hash))
+    slot[2] = u8.wrap(hash >> 16)
+    @ends[group] = u32.wrap(position + 1)
+    if position % chunk_size == chunk_size - 1 { @start_chunk(group) }
+  }
+}
+
+fn Store.each_block(self, group: Int, edit block: [u32; block_size], visit: fn([u32])) {
+  chunks = @chunks[group]
+  size = (chunks.size - 1) * chunk_size + @ends[group] % chunk_size
+  for start in 0..size by block_size {
+    filled = min(block_size, size - start)
+    @unpack(group, chunks[start / chunk_size..], edit block[..filled.round_up(chunk_size)])
+    visit(block[..filled])
+  }
+}
+
+// Fills `hashes` from the first of these chunks.
+simd fn Store.unpack(self, group: Int, chunks: [u32], edit hashes: [u32]) {
+  simd512.enable()
+  top = u32(group * group_width)
+  for i in 0..hashes.size / chunk_size {
+    if chunks.get(i + read_ahead) is some(later) {
+      for line in 0..chunk_bytes by 64 { @bytes.prefetch(Int(later) * chunk_bytes + line) }
+    }
+
+    packed = @bytes[Int(chunks[i]) * chunk_bytes..][..chunk_bytes]
+    edit unpacked = hashes[i * chunk_size..][..chunk_size]
+    for k in 0..chunk_size {
+      unpacked[k] =
+        top | u32(packed[3 * k]) | (u32(packed[3 * k + 1]) << 8) | (u32(packed[3 * k + 2]) << 16)
+    }
+  }
+}

@@ -1,0 +1,27 @@
+fn Groups.list_group(self, group: Int) -> List<u32> {
+  var hashes = List<u32>(), block = [u32(0); block_size]
+  @each_block_of_group(group, edit block, part => hashes.extend(part))
+  hashes
+}
+
+test "a group has its own hashes, wherever its last chunk ends" {
+  size = each(1, chunk_size - 1, chunk_size, block_size, block_size + chunk_size + 1)
+  var hashes = List<u32>()
+  for i in 0..size { hashes.extend([u32(i), u32.max_value() - u32(i * 401)]) }
+  groups = Groups.of(:listed(hashes), each(1, 2))
+  expect groups.list_group(0) == hashes.filter(hash => hash < group_width)
+  expect groups.list_group(group_count - 1) == hashes.filter(hash => hash >= group_width)
+  expect groups.list_group(1).is_empty()
+}
+
+test "the parts of the groups make up the sample" {
+  sample = Sample.random(3000, 1)
+  groups = Groups.of(sample, 2)
+  var grouped = List<u32>(), original = List<u32>()
+  for part in 0..3 {
+    groups.each_block_of_part(part, 3, block => grouped.extend(block))
+  }
+
+  sample.each_block(block => original.extend(block))
+  expect grouped.sorted() == original.sorted()
+}
