@@ -25,6 +25,11 @@ pub fn Counters.page(self, index: Int) -> Loads {
   Loads { low: @low[index * page_size..].first_items(page_size), high: @high[index] }
 }
 
+pub fn Counters.clear_page(edit self, index: Int) {
+  @low[index * page_size..min(@size(), (index + 1) * page_size)].fill(0)
+  @high[index] = []
+}
+
 // Adds one to each of these buckets.
 pub fn Counters.count(edit self, buckets: [u32]) {
   if split_of_neighbors(buckets) is some((lower, in_upper)) {

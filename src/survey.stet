@@ -1,14 +1,16 @@
 // Finds the spreads for all of a run's counts, by the quickest way that suits the sample. Whichever
 // it takes, the report shows what the plain count in spread.stet would have it show.
 import parallel
-import ./counters { Counters }
+import ./counters { Counters, page_size }
 import ./families { Family }
+import ./groups { Groups }
 import ./progression { Progression }
 import ./reduce { BucketCount, Method }
 import ./report
 import ./samples { Sample, Source }
 import ./spread { Spread }
 import ./streaming { Table }
+import ./sweep
 import ./totals { Totals }
 
 // A mask is only compared where it's proved to agree with modulo, so it needs no count of its own.
@@ -37,6 +39,12 @@ const max_buckets_per_hash = 128
 // Tables share a pass over the hashes while together they have at most this many buckets.
 const max_buckets_per_pass = 1 << 22
 
+// A larger table than this falls out of a core's cache, so it pays to group the hashes first.
+const max_cached_buckets = 1 << 21
+
+// But with more hashes than this, the groups would take more memory than the workers' tables.
+const max_grouped_hashes_per_bucket = 4
+
 pub fn run(sample: Sample, counts: [BucketCount], cores: Int) -> Survey {
   require cores >= 1
 
@@ -48,7 +56,12 @@ pub fn run(sample: Sample, counts: [BucketCount], cores: Int) -> Survey {
   } else {
     workers = min(min(cores, max_workers), sample.size().ceil_div(min_hashes_per_worker))
     dense = counts.filter(count => count / max_buckets_per_hash <= sample.size())
-    stream(sample, with_each_method(families.of_counts(dense)), workers, edit found)
+    largest = dense.max() else 0
+    if largest > max_cached_buckets and sample.size() <= max_grouped_hashes_per_bucket * largest {
+      count_grouped(Groups.of(sample, workers), dense, workers, edit found)
+    } else {
+      stream(sample, with_each_method(families.of_counts(dense)), workers, edit found)
+    }
   }
 
   settle(sample, counts, found)
@@ -58,6 +71,27 @@ data Job { method: Method, family: Family }
 
 fn with_each_method(all: [Family]) -> List<Job> {
   all.flat_map(family => counted_methods.map(method => Job { method, family }))
+}
+
+// Sweeps each large count, which also fills the table of one small family that divides it.
+fn count_grouped(hashes: Groups, counts: [BucketCount], workers: Int, edit found: Found) {
+  require workers >= 1
+
+  var small = families.of_counts(counts.filter(count => count <= max_cached_buckets))
+  for count in Set.of(counts.filter(count => count > max_cached_buckets)) {
+    // Folding a page into a table that's smaller than it would take many short steps.
+    index = small.find_where(family => family.size >= page_size and count % family.size == 0)
+    coarser = if index is some(i) { some(small.remove(i)) } else { none }
+    for method in counted_methods {
+      outcome = sweep.count(hashes, method, count, coarser?.size, workers)
+      found[(method, count)] = outcome.totals
+      if coarser is some(family) and outcome.coarser is some(table) {
+        record(Job { method, family: copy family }, table, edit found)
+      }
+    }
+  }
+
+  stream(hashes, with_each_method(small), workers, edit found)
 }
 
 fn stream<S: Source>(source: S, jobs: [Job], workers: Int, edit found: Found) {

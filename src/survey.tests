@@ -35,3 +35,8 @@ test "a list is reported as by the plain count" (hashes: List<u32>, counts: List
 test "tables that need several passes are reported as by the plain count" {
   expect_plain_report(:random(20_000, 1), [12, 1000, 1024, 1_000_003, 1 << 21])
 }
+
+test "counts that need the hashes grouped are reported as by the plain count" {
+  set_time_limit(120s)
+  expect_plain_report(:random(20_000, 1), [12, 1000, 1024, 65_536, 33 << 16])
+}
