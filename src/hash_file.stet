@@ -1,5 +1,6 @@
 // Reads sample hashes from text: one on each line, in decimal or in hexadecimal after 0x.
 import io
+import ./hash_lines { Parser }
 import ./samples { Hashes }
 
 pub type Problem = not_a_hash(line_number: Int) | no_hashes
@@ -14,23 +15,35 @@ Problem is Shown {
   }
 }
 
+const byte_order_mark: [u8; 3] = [0xef, 0xbb, 0xbf]
+
 pub fn read_hashes(take input: io.Reader) -> Hashes {
-  var hashes = List<u32>(), line_number = 0
-  input.each_line(line => {
-    line_number += 1
-    word = line.trim()
-    if not word.is_empty() {
-      hashes.push(parse_hash(word) else fail Problem.not_a_hash(line_number))
-    }
-  })
+  var hashes = List<u32>()
+  read_lines(edit input, edit hashes) catch hash_lines.BadLine(line) {
+    fail Problem.not_a_hash(line.number)
+  }
 
   Hashes.of(hashes) else fail Problem.no_hashes
 }
 
-fn parse_hash(word: [u8]) -> u32? {
-  claim never panics
+fn read_lines(edit input: io.Reader, edit hashes: List<u32>) {
+  var parser = Parser.new(), unfinished = 0
+  while input.fill(unfinished + 1) > unfinished {
+    // Only the new bytes are searched, so that a very long line isn't read over and over.
+    if input.buffered()[unfinished..].has('\n') {
+      skip_byte_order_mark(edit input)
+      input.skip(parser.add_lines(input.buffered(), edit hashes))
+    }
 
-  hex_digits = word.strip_prefix("0x") else word.strip_prefix("0X")
-  number = if hex_digits is some(digits) { digits.parse_digits(16) } else { word.parse_digits(10) }
-  u32.of(try number)
+    unfinished = input.buffered().size
+  }
+
+  skip_byte_order_mark(edit input)
+  if not input.buffered().is_empty() { parser.add_line(input.buffered(), edit hashes) }
+}
+
+fn skip_byte_order_mark(edit input: io.Reader) {
+  if input.position() == 0 and input.buffered().starts_with(byte_order_mark) {
+    input.skip(byte_order_mark.size)
+  }
 }

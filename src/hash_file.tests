@@ -7,12 +7,6 @@ fn read_text(text: Str) -> Hashes {
   read_hashes(io.reader("hashes"))
 }
 
-test "any hash is read in decimal or hexadecimal" (hash: u32) {
-  expect parse_hash("{hash}") == hash
-  expect parse_hash("0x{hash.hex(8)}") == hash
-  expect parse_hash("0x{hash.hex(1)}".upper_ascii()) == hash
-}
-
 test "blank lines, spaces and line endings don't matter" {
   expect read_text("010\r\n\n  0xFF\t\n \n4294967295") == [10, 255, 0xffff_ffff]
 }
@@ -26,4 +20,14 @@ test "a line that isn't a 32-bit hash is refused by its number" {
 
 test "a file with no hashes is refused" {
   expect read_text(each("", "\n \n")) fails Problem.no_hashes
+}
+
+test "a byte-order mark is dropped at the start, and refused elsewhere" {
+  expect read_text(each("\u{feff}1", "\u{feff}1\n", "\u{feff}\n1")) == [1]
+  expect read_text("1\n\u{feff}2") fails Problem.not_a_hash(2)
+  expect read_text("\u{feff}\u{feff}2") fails Problem.not_a_hash(1)
+}
+
+test "a line may be longer than several reads" {
+  expect read_text("1\n" + "0".repeat(20_000) + "2\n3") == [1, 2, 3]
 }

@@ -1,0 +1,209 @@
+// Parses lines of hashes, many at a time. Vector code takes the lines that are a bare hash of up to
+// ten characters, and leaves all others to `parse_hash`, which alone can refuse one.
+import masks
+import cpu/simd512
+
+// Its number counts from 1, at the first line that the parser was given.
+pub data BadLine { number: Int }
+
+// Few enough bytes that their lines' scratch space stays in the first-level cache.
+const window = 4096
+
+// For each line of a window, `tails` has its last eight bytes, and `heads` has its first two with
+// its length above them.
+pub type Parser {
+  pub readonly lines: Int,
+  ends: List<u32>,
+  tails: List<u64>,
+  heads: List<u64>,
+  values: List<u32>,
+}
+
+pub fn Parser.new() -> Parser {
+  Parser {
+    lines: 0,
+    ends: List.filled(window + 8, u32(0)),
+    tails: List.filled(window, u64(0)),
+    heads: List.filled(window, u64(0)),
+    values: List.filled(window, u32(0)),
+  }
+}
+
+// Adds the hashes from all of `text`'s whole lines, and returns where the last of those ends.
+pub fn Parser.add_lines(edit self, text: [u8], edit hashes: List<u32>) -> Size {
+  var at: Size = 0
+  loop {
+    rest = text[at..]
+    count = find_line_ends(rest.first_items(window), edit @ends)
+    if count > 0 {
+      @add_window(text, at, count, edit hashes)
+      at += Int(@ends[count - 1]) + 1
+    } else {
+      // This line is longer than a window, or it's among the last few bytes.
+      end = rest.find('\n') else return at
+      @add_line(rest[..end], edit hashes)
+      at += end + 1
+    }
+  }
+}
+
+pub fn Parser.add_line(edit self, line: [u8], edit hashes: List<u32>) {
+  @lines += 1
+  word = line.trim()
+  if not word.is_empty() {
+    hashes.push(parse_hash(word) else fail BadLine { number: @lines })
+  }
+}
+
+pub fn parse_hash(word: [u8]) -> u32? {
+  claim never panics
+
+  hex_digits = word.strip_prefix("0x") else word.strip_prefix("0X")
+  number = if hex_digits is some(digits) { digits.parse_digits(16) } else { word.parse_digits(10) }
+  u32.of(try number)
+}
+
+fn Parser.add_window(edit self, text: [u8], at: Size, count: Size, edit hashes: List<u32>) {
+  gather(text, at, @ends[..count], edit @heads[..count], edit @tails[..count])
+  is_hex = has_hex_prefix(@heads[count / 2])
+  if convert(is_hex, @heads[..count], @tails[..count], edit @values[..count]) {
+    hashes.extend(@values[..count])
+    @lines += count
+    return
+  }
+
+  var start = at
+  for i in 0..count {
+    end = at + @ends[i]
+    if u32.of(value_of_line(has_hex_prefix(@heads[i]), @heads[i], @tails[i])) is some(hash) {
+      hashes.push(hash)
+      @lines += 1
+    } else {
+      @add_line(text[start..end], edit hashes)
+    }
+
+    start = end + 1
+  }
+}
+
+// Finds the line feeds in whole blocks of 64 bytes, and returns how many there are.
+simd fn find_line_ends(text: [u8], edit ends: [u32]) -> Size {
+  require text.size <= window, ends.size == window + 8
+
+  simd512.enable()
+  var count: Size = 0
+  for index in 0..text.size / 64 {
+    block = text[index * 64..][..64]
+    var feeds = masks.bitmask_x64(k => block[k] == '\n'), next = count
+    count += feeds.count_ones()
+
+    // Storing eight whether or not there are that many avoids a branch that's hard to predict.
+    while next < count {
+      edit slots = ends[next..][..8]
+      for k in 0..8 {
+        slots[k] = u32(index * 64 + masks.first_set_bit(feeds))
+        feeds = masks.clear_first_set_bit(feeds)
+      }
+
+      next += 8
+    }
+  }
+
+  count
+}
+
+// A line that's too near the text's edge for these loads gets a length of 0, like a blank one.
+fn gather(text: [u8], at: Size, ends: [u32], edit heads: [u64], edit tails: [u64]) {
+  require heads.size == ends.size, tails.size == ends.size
+
+  var start = at
+  for i, offset in ends {
+    feed = at + offset
+    if feed >= 9 and start < feed and feed < text.size {
+      end = feed - Int(text[feed - 1] == '\r')
+      heads[i] = u64(text.load_le16(start)) | (u64.wrap(end - start) <<% 16)
+      tails[i] = text.load_le64(end - 8)
+    } else {
+      heads[i] = 0
+    }
+
+    start = feed + 1
+  }
+}
+
+// Returns false unless every line is a bare hash of the one kind.
+simd fn convert(is_hex: Bool, heads: [u64], tails: [u64], edit values: [u32]) -> Bool {
+  require heads.size == values.size, tails.size == values.size
+
+  simd512.enable()
+  var all_bits: u64 = 0
+  if is_hex {
+    for i in 0..values.size {
+      value = hex_value(heads[i], tails[i])
+      values[i] = u32.wrap(value)
+      all_bits |= value
+    }
+  } else {
+    for i in 0..values.size {
+      value = decimal_value(heads[i], tails[i])
+      values[i] = u32.wrap(value)
+      all_bits |= value
+    }
+  }
+
+  all_bits <= u32.max_value()
+}
+
+// These return more than 32 bits for a line that they can't read.
+inline fn value_of_line(is_hex: Bool, head: u64, tail: u64) -> u64 {
+  if is_hex { hex_value(head, tail) } else { decimal_value(head, tail) }
+}
+
+const unreadable: u64 = 1 << 32
+const each_byte: u64 = 0x0101_0101_0101_0101
+const top_bits = each_byte * 0x80
+
+inline fn has_hex_prefix(head: u64) -> Bool { head & 0xdfff == 0x5830 }
+
+// The last `count` bytes, with '0' to '9' turned to 0 to 9, and zeros before them.
+inline fn last_digits(tail: u64, count: u64) -> u64 {
+  (tail ^ (each_byte * 0x30)) & (u64.max_value() <<% Int((64 -% (count <<% 3)) & 63))
+}
+
+// The top bit of each byte that's above 9. One above 0x89 may also set its neighbor's.
+inline fn above_nine(digits: u64) -> u64 { (digits | (digits +% each_byte * 0x76)) & top_bits }
+
+inline fn decimal_value(head: u64, tail: u64) -> u64 {
+  length = head >> 16
+  digits = last_digits(tail, min(length, 8))
+  first_two = (head ^ 0x3030) & 0xffff
+  leading = if length == 10 { first_two } else if length == 9 { (first_two & 0xff) << 8 } else { 0 }
+
+  pairs = (digits *% 10 +% (digits >> 8)) & 0x00ff_00ff_00ff_00ff
+  fours = (pairs * 100 + (pairs >> 16)) & 0x0000_ffff_0000_ffff
+  value = ((leading & 0xff) * 10 + (leading >> 8)) * 100_000_000
+    + (fours & 0xffff) * 10_000
+    + (fours >> 32)
+  if (length -% 1 < 10) & (above_nine(digits) | above_nine(leading) == 0) {
+    value
+  } else {
+    unreadable
+  }
+}
+
+inline fn hex_value(head: u64, tail: u64) -> u64 {
+  count = (head >> 16) -% 2
+  digits = last_digits(tail, count)
+  not_digits = above_nine(digits)
+
+  // 'a' to 'f' and 'A' to 'F' are 1 to 6 here.
+  letters = (digits | (each_byte * 0x20)) ^ (each_byte * 0x70)
+  is_letter = (letters +% each_byte * 0x7f) & ~(letters +% each_byte * 0x79)
+  wrong = (digits & top_bits) | (not_digits & ~is_letter)
+
+  nibbles = (digits & (each_byte * 0x0f)) +% (not_digits >> 4) +% (not_digits >> 7)
+  pairs = ((nibbles <<% 4) | (nibbles >> 8)) & 0x00ff_00ff_00ff_00ff
+  fours = ((pairs <<% 8) | (pairs >> 16)) & 0x0000_ffff_0000_ffff
+  value = ((fours <<% 16) | (fours >> 32)) & 0xffff_ffff
+  if has_hex_prefix(head) & (count -% 1 < 8) & (wrong == 0) { value } else { unreadable }
+}
