@@ -8,7 +8,7 @@ test "a group has its own hashes, wherever its last chunk ends" {
   size = each(1, chunk_size - 1, chunk_size, block_size, block_size + chunk_size + 1)
   var hashes = List<u32>()
   for i in 0..size { hashes.extend([u32(i), u32.max_value() - u32(i * 401)]) }
-  groups = Groups.of(:listed(hashes), each(1, 2))
+  groups = Groups.of(:listed([hashes]), each(1, 2))
   expect groups.list_group(0) == hashes.filter(hash => hash < group_width)
   expect groups.list_group(group_count - 1) == hashes.filter(hash => hash >= group_width)
   expect groups.list_group(1).is_empty()

@@ -2,9 +2,14 @@ import system { FakeDisk }
 
 with Fs, Disk, FileInfo, FileControl = FakeDisk.new()
 
-fn read_text(text: Str) -> Hashes {
+fn read_text(text: Str) -> List<u32> {
   io.save("hashes", text)
-  read_hashes(io.reader("hashes"))
+  read_hashes("hashes", 4).flat_map(piece => piece)
+}
+
+fn read_text_in_parts(text: Str, parts: Int) -> List<u32> {
+  io.save("hashes", text)
+  read_in_parts(io.open("hashes"), text.size, parts).flat_map(piece => piece)
 }
 
 test "blank lines, spaces and line endings don't matter" {
@@ -30,4 +35,14 @@ test "a byte-order mark is dropped at the start, and refused elsewhere" {
 
 test "a line may be longer than several reads" {
   expect read_text("1\n" + "0".repeat(20_000) + "2\n3") == [1, 2, 3]
+}
+
+test "wherever a file is split among cores, each line is read once" {
+  text = "\u{feff}1\n\n0x22\r\n   333   \n4\n55555"
+  expect read_text_in_parts(text, each(1..=30)) == [1, 0x22, 333, 4, 55_555]
+}
+
+test "wherever a file is split, its first bad line is refused by its number" {
+  text = "1\n\n22\n\u{feff}3\n4\nx\n"
+  expect read_text_in_parts(text, each(1..=16)) fails Problem.not_a_hash(4)
 }

@@ -3,7 +3,10 @@ import random
 import cpu/simd512
 
 pub type SampleSize = Int where it >= 1
-pub type Hashes = List<u32> where it.size >= 1
+
+// A file's hashes stay in the pieces that they were read in, as joining them would need a copy.
+pub type Piece = List<u32> where it.size >= 1
+pub type Hashes = List<Piece> where it.size >= 1
 
 pub type Sample =
   | listed(Hashes)
@@ -15,7 +18,11 @@ pub const block_size = 2048
 
 inline fn Sample.hash_at(self, index: Int) -> u32 {
   match self {
-    :listed(hashes) => hashes[index]
+    :listed(pieces) => {
+      var piece = 0, at = index
+      while at >= pieces[piece].size { (piece, at) = (piece + 1, at - pieces[piece].size) }
+      pieces[piece][at]
+    }
     :random(_, seed) => {
       var generator = random.stream(seed, index)
       u32(generator.next() >> 32)
@@ -35,24 +42,42 @@ pub trait Source {
 pub Sample is Source {
   fn size(self) -> SampleSize {
     match self {
-      :listed(hashes) => hashes.size
+      :listed(pieces) => pieces.sum(piece => piece.size)
       :random(size, _) | :sequence(size, _) => size
     }
   }
 
   fn each_block_of_part(self, part: Int, parts: Int, visit: fn([u32])) {
     (first, end) = (share(@size(), part, parts), share(@size(), part + 1, parts))
-    var block = [u32(0); block_size]
-    for start in first..end by block_size {
-      size = min(block_size, end - start)
-      match self {
-        :listed(hashes) => block[..size].copy_from(hashes[start..start + size])
-        :random(_, seed) => fill_random(seed, start, edit block[..size])
-        :sequence(_, step) => fill_sequence(step, start, edit block[..size])
-      }
-
-      visit(block[..size])
+    match self {
+      :listed(pieces) => each_listed_block(pieces, first, end, visit)
+      :random(_, seed) =>
+        each_filled_block(first, end, (at, edit block) => fill_random(seed, at, edit block), visit)
+      :sequence(_, step) => each_filled_block(
+        first,
+        end,
+        (at, edit block) => fill_sequence(step, at, edit block),
+        visit,
+      )
     }
+  }
+}
+
+fn each_listed_block(pieces: [Piece], first: Int, end: Int, visit: fn([u32])) {
+  var before = 0
+  for piece in pieces {
+    overlap = piece[(first - before).clamp(0, piece.size)..(end - before).clamp(0, piece.size)]
+    for block in overlap.chunks(block_size) { visit(block) }
+    before += piece.size
+  }
+}
+
+fn each_filled_block(first: Int, end: Int, fill: fn(Int, edit [u32]), visit: fn([u32])) {
+  var block = [u32(0); block_size]
+  for start in first..end by block_size {
+    size = min(block_size, end - start)
+    fill(start, edit block[..size])
+    visit(block[..size])
   }
 }
 
@@ -91,5 +116,6 @@ pub fn Sample.each_block(self, visit: fn([u32])) { @each_block_of_part(0, 1, vis
 
 // One block of hashes from evenly spaced places in the sample. A shorter sample's are repeated.
 pub fn Sample.excerpt(self) -> List<u32> {
-  List.filled_by(block_size, i => @hash_at(share(@size(), i, block_size)))
+  size = @size()
+  List.filled_by(block_size, i => @hash_at(share(size, i, block_size)))
 }

@@ -29,7 +29,7 @@ test "a deviation that's on the edge of two figures is left to the plain count" 
 
 test "a list is reported as by the plain count" (hashes: List<u32>, counts: List<SmallCount>) {
   all_counts: List<BucketCount> = counts.first_items(5).map(count => Int(count))
-  expect_plain_report(:listed(hashes + [7]), all_counts + [128, hash_space])
+  expect_plain_report(:listed([hashes + [7]]), all_counts + [128, hash_space])
 }
 
 test "tables that need several passes are reported as by the plain count" {
