@@ -1,5 +1,6 @@
 // A sample's hashes, grouped by their top 12 bits. Under either method, a group's buckets are a run
 // of at most 2^20 neighbors, so this one grouping keeps the counting for every count in the cache.
+import hint
 import parallel
 import cpu/simd512
 import ./samples { Sample, SampleSize, Source, block_size, share }
@@ -17,8 +18,11 @@ const chunk_bytes = chunk_size * hash_bytes
 const max_store_size = 1 << 31
 
 // How many hashes ahead a store's memory is fetched as it's written, and chunks as it's read.
-const write_ahead = 24
+const write_ahead = 32
 const read_ahead = 4
+
+// Hashes are read back in short blocks, so that the next are fetched while these are counted.
+const read_block = 256
 
 // One worker's hashes. `chunks` lists each group's chunks. All are full but the last, whose first
 // free position is in `ends`.
@@ -46,7 +50,10 @@ pub fn Groups.each_block_of_group(
   edit block: [u32; block_size],
   visit: fn([u32]),
 ) {
-  for store in @stores { store.each_block(group, edit block, visit) }
+  for i, store in @stores {
+    if i + 1 < @stores.size { @stores[i + 1].prefetch_group(group) }
+    store.each_block(group, edit block, visit)
+  }
 }
 
 pub Groups is Source {
@@ -56,6 +63,7 @@ pub Groups is Source {
     total = @stores.size * group_count
     var block = [u32(0); block_size]
     for i in share(total, part, parts)..share(total, part + 1, parts) {
+      @stores[i / group_count].prefetch_group((i + 1) % group_count)
       @stores[i / group_count].each_block(i % group_count, edit block, visit)
     }
   }
@@ -74,32 +82,46 @@ fn Store.new(capacity: Size) -> Store {
 }
 
 fn Store.start_chunk(edit self, group: Int) {
+  hint.no_inline()
   @chunks[group].push(@used_chunks)
   @ends[group] = @used_chunks * chunk_size
   @used_chunks += 1
 }
 
 simd fn Store.add(edit self, hashes: [u32]) {
-  for i, hash in hashes {
-    if hashes.get(i + write_ahead) is some(later) {
-      @bytes.prefetch(Int(@ends[Int(later >> low_bits)]) * hash_bytes + hash_bytes)
+  hint.no_inline()
+  var at: Size = 0
+  while at + write_ahead + 4 <= hashes.size {
+    for i in 0..4 {
+      later = Int(hashes[at + i + write_ahead] >> low_bits)
+      @bytes.prefetch(Int(@ends[later]) * hash_bytes + hash_bytes)
+      @add_one(hashes[at + i])
     }
 
-    group = Int(hash >> low_bits)
-    position = Int(@ends[group])
-    edit slot = @bytes[position * hash_bytes..][..hash_bytes]
-    slot.store_le16(0, u16.wrap(hash))
-    slot[2] = u8.wrap(hash >> 16)
-    @ends[group] = u32.wrap(position + 1)
-    if position % chunk_size == chunk_size - 1 { @start_chunk(group) }
+    at += 4
+  }
+
+  for hash in hashes[at..] { @add_one(hash) }
+}
+
+inline fn Store.add_one(edit self, hash: u32) {
+  group = Int(hash >> low_bits)
+  position = @ends[group]
+  at = Int(position) * hash_bytes
+  @bytes[at + 2] = u8.wrap(hash >> 16)
+  @bytes.store_le16(at, u16.wrap(hash))
+  @ends[group] = position + 1
+  if (position + 1) % chunk_size == 0 {
+    hint.cold_path()
+    @start_chunk(group)
   }
 }
 
 fn Store.each_block(self, group: Int, edit block: [u32; block_size], visit: fn([u32])) {
   chunks = @chunks[group]
   size = (chunks.size - 1) * chunk_size + @ends[group] % chunk_size
-  for start in 0..size by block_size {
-    filled = min(block_size, size - start)
+  for start in 0..size by read_block {
+    filled = min(read_block, size - start)
     @unpack(group, chunks[start / chunk_size..], edit block[..filled.round_up(chunk_size)])
     visit(block[..filled])
   }
@@ -110,9 +132,7 @@ simd fn Store.unpack(self, group: Int, chunks: [u32], edit hashes: [u32]) {
   simd512.enable()
   top = u32(group * group_width)
   for i in 0..hashes.size / chunk_size {
-    if chunks.get(i + read_ahead) is some(later) {
-      for line in 0..chunk_bytes by 64 { @bytes.prefetch(Int(later) * chunk_bytes + line) }
-    }
+    if chunks.get(i + read_ahead) is some(later) { @prefetch_chunk(later) }
 
     packed = @bytes[Int(chunks[i]) * chunk_bytes..][..chunk_bytes]
     edit unpacked = hashes[i * chunk_size..][..chunk_size]
@@ -121,4 +141,12 @@ simd fn Store.unpack(self, group: Int, chunks: [u32], edit hashes: [u32]) {
         top | u32(packed[3 * k]) | (u32(packed[3 * k + 1]) << 8) | (u32(packed[3 * k + 2]) << 16)
     }
   }
+}
+
+fn Store.prefetch_group(self, group: Int) {
+  for chunk in @chunks[group].first_items(read_ahead) { @prefetch_chunk(chunk) }
+}
+
+inline fn Store.prefetch_chunk(self, chunk: u32) {
+  for line in 0..chunk_bytes by 64 { @bytes.prefetch(Int(chunk) * chunk_bytes + line) }
 }
