@@ -3,7 +3,7 @@
 import hint
 import parallel
 import cpu/simd512
-import ./samples { Sample, SampleSize, Source, block_size, share }
+import ./samples { Sample, SampleSize, block_size, share }
 
 const low_bits = 20
 pub const group_width = 1 << low_bits
@@ -14,8 +14,8 @@ const chunk_size = 128
 const hash_bytes = 3
 const chunk_bytes = chunk_size * hash_bytes
 
-// With no more hashes than this in a store, a position there fits in 32 bits.
-const max_store_size = 1 << 31
+// A store's positions have to fit in 32 bits, and its unused room takes address space.
+const max_store_size = 1 << 26
 
 // How many hashes ahead a store's memory is fetched as it's written, and chunks as it's read.
 const write_ahead = 32
@@ -24,23 +24,79 @@ const read_ahead = 4
 // Hashes are read back in short blocks, so that the next are fetched while these are counted.
 const read_block = 256
 
-// One worker's hashes. `chunks` lists each group's chunks. All are full but the last, whose first
+// Some of the hashes. `chunks` lists each group's chunks. All are full but the last, whose first
 // free position is in `ends`.
 type Store { bytes: List<u8>, chunks: List<List<u32>>, ends: [u32; group_count], used_chunks: u32 }
 
-pub type Groups { stores: List<Store>, hashes: SampleSize }
+pub type Groups {
+  stores: List<Store>,
+  pub readonly size: SampleSize,
+  pub readonly picks: List<u32>,
+}
+
+// Groups one worker's hashes as they come. It also keeps one in every `pick_interval` in its
+// original order, for the timed excerpt.
+pub type Grouper {
+  store_size: Size,
+  pick_interval: SampleSize,
+  stores: List<Store>,
+  room: Size,
+  pub readonly size: Int,
+  picks: List<u32>,
+}
+
+// It sets room aside for `expected` hashes at a time, and only touches the memory that it fills.
+pub fn Grouper.new(expected: Int, pick_interval: SampleSize) -> Grouper {
+  Grouper {
+    store_size: expected.clamp(1, max_store_size),
+    pick_interval,
+    stores: [],
+    room: 0,
+    size: 0,
+    picks: [],
+  }
+}
+
+pub fn Grouper.add(edit self, hashes: [u32]) {
+  for i in (-@size).floor_mod(@pick_interval)..hashes.size by @pick_interval {
+    @picks.push(hashes[i])
+  }
+
+  @size += hashes.size
+
+  var at: Size = 0
+  while at < hashes.size {
+    if @room == 0 {
+      @stores.push(Store.new(@store_size))
+      @room = @store_size
+    }
+
+    fitting = hashes[at..].first_items(@room)
+    @stores[@stores.size - 1].add(fitting)
+    (at, @room) = (at + fitting.size, @room - fitting.size)
+  }
+}
+
+// Between them, the groupers need at least one hash.
+pub fn Groups.join(take groupers: List<Grouper>) -> Groups {
+  var stores = List<Store>(), size = 0, picks = List<u32>()
+  for grouper in take groupers {
+    size += grouper.size
+    picks.extend(grouper.picks)
+    stores.append(take grouper.stores)
+  }
+
+  Groups { stores, size, picks }
+}
 
 pub fn Groups.of(sample: Sample, workers: Int) -> Groups {
   require workers >= 1
 
-  parts = max(workers, sample.size().ceil_div(max_store_size))
-  stores = parallel.filled_by(parts, part => {
-    var store = Store.new(sample.size().ceil_div(parts))
-    sample.each_block_of_part(part, parts, block => store.add(block))
-    store
-  })
-
-  Groups { stores, hashes: sample.size() }
+  Groups.join(parallel.filled_by(workers, worker => {
+    var grouper = Grouper.new(sample.size().ceil_div(workers), sample.size().ceil_div(block_size))
+    sample.each_block_of_part(worker, workers, block => grouper.add(block))
+    grouper
+  }))
 }
 
 // Passes one group's hashes to `visit`, in blocks of at most `block_size`.
@@ -56,16 +112,13 @@ pub fn Groups.each_block_of_group(
   }
 }
 
-pub Groups is Source {
-  fn size(self) -> SampleSize { @hashes }
-
-  fn each_block_of_part(self, part: Int, parts: Int, visit: fn([u32])) {
-    total = @stores.size * group_count
-    var block = [u32(0); block_size]
-    for i in share(total, part, parts)..share(total, part + 1, parts) {
-      @stores[i / group_count].prefetch_group((i + 1) % group_count)
-      @stores[i / group_count].each_block(i % group_count, edit block, visit)
-    }
+pub fn Groups.each_block_of_part(self, part: Int, parts: Int, visit: fn([u32])) {
+  total = @stores.size * group_count
+  var block = [u32(0); block_size]
+  for i in share(total, part, parts)..share(total, part + 1, parts) {
+    store = @stores[i / group_count]
+    store.prefetch_group((i + 1) % group_count)
+    store.each_block(i % group_count, edit block, visit)
   }
 }
 

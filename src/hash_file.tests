@@ -2,14 +2,20 @@ import system { FakeDisk }
 
 with Fs, Disk, FileInfo, FileControl = FakeDisk.new()
 
-fn read_text(text: Str) -> List<u32> {
-  io.save("hashes", text)
-  read_hashes("hashes", 4).flat_map(piece => piece)
+fn list(sample: Sample) -> List<u32> {
+  var hashes = List<u32>()
+  sample.each_block(block => hashes.extend(block))
+  hashes
 }
 
-fn read_text_in_parts(text: Str, parts: Int) -> List<u32> {
+fn read_text(text: Str) -> List<u32> {
   io.save("hashes", text)
-  read_in_parts(io.open("hashes"), text.size, parts).flat_map(piece => piece)
+  list(read_hashes("hashes", 4))
+}
+
+fn read_text_in_parts(text: Str, parts: Int, max_listed: Int = 100) -> List<u32> {
+  io.save("hashes", text)
+  list(read_in_parts(io.open("hashes"), text.size, parts, max_listed))
 }
 
 test "blank lines, spaces and line endings don't matter" {
@@ -45,4 +51,9 @@ test "wherever a file is split among cores, each line is read once" {
 test "wherever a file is split, its first bad line is refused by its number" {
   text = "1\n\n22\n\u{feff}3\n4\nx\n"
   expect read_text_in_parts(text, each(1..=16)) fails Problem.not_a_hash(4)
+}
+
+test "no hash is lost if all of a file's parts are grouped, or just some" {
+  text = "1\n2\n3\n4\n" + "\n".repeat(12) + "0xffffffff\n5"
+  expect read_text_in_parts(text, each(1, 3), each(1, 4)).sorted() == [1, 2, 3, 4, 5, 0xffff_ffff]
 }

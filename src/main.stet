@@ -53,7 +53,7 @@ SequenceOptions is cli.Cli { hashes as "-n --hashes N", step as "--step STEP" }
 
 fn load_sample(source: Source) -> Sample {
   match source {
-    :file(file) => :listed(hash_file.read_hashes(file.path(), cores.count()))
+    :file(file) => hash_file.read_hashes(file.path(), cores.count())
     :random(options) => :random(options.hashes, options.seed)
     :sequence(options) => :sequence(options.hashes, options.step)
   }

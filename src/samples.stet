@@ -1,28 +1,34 @@
 // The hashes to reduce. A generated sample is never stored, so it can be larger than memory.
 import random
 import cpu/simd512
+import ./groups { Groups }
 
 pub type SampleSize = Int where it >= 1
+pub type Hashes = List<u32> where it.size >= 1
 
-// A file's hashes stay in the pieces that they were read in, as joining them would need a copy.
-pub type Piece = List<u32> where it.size >= 1
-pub type Hashes = List<Piece> where it.size >= 1
-
+// A grouped sample has lost its order, which the spread doesn't depend on.
 pub type Sample =
   | listed(Hashes)
+  | grouped(Groups)
   | random(size: SampleSize, seed: u64)
   | sequence(size: SampleSize, step: u32)
 
 // A block and its buckets take 16 KB together, so both stay in the first-level cache.
 pub const block_size = 2048
 
+pub fn Sample.size(self) -> SampleSize {
+  match self {
+    :listed(hashes) => hashes.size
+    :grouped(groups) => groups.size
+    :random(size, _) | :sequence(size, _) => size
+  }
+}
+
+// For a grouped sample, this is a hash from about that far through it.
 inline fn Sample.hash_at(self, index: Int) -> u32 {
   match self {
-    :listed(pieces) => {
-      var piece = 0, at = index
-      while at >= pieces[piece].size { (piece, at) = (piece + 1, at - pieces[piece].size) }
-      pieces[piece][at]
-    }
+    :listed(hashes) => hashes[index]
+    :grouped(groups) => groups.picks[share(groups.picks.size, index, groups.size)]
     :random(_, seed) => {
       var generator = random.stream(seed, index)
       u32(generator.next() >> 32)
@@ -31,44 +37,16 @@ inline fn Sample.hash_at(self, index: Int) -> u32 {
   }
 }
 
-// Hashes that can be gone through in parts, each by its own core.
-pub trait Source {
-  size(self) -> SampleSize
-
-  // Passes one part's hashes to `visit`, in blocks of at most `block_size`.
-  each_block_of_part(self, part: Int, parts: Int, visit: fn([u32]))
-}
-
-pub Sample is Source {
-  fn size(self) -> SampleSize {
-    match self {
-      :listed(pieces) => pieces.sum(piece => piece.size)
-      :random(size, _) | :sequence(size, _) => size
-    }
-  }
-
-  fn each_block_of_part(self, part: Int, parts: Int, visit: fn([u32])) {
-    (first, end) = (share(@size(), part, parts), share(@size(), part + 1, parts))
-    match self {
-      :listed(pieces) => each_listed_block(pieces, first, end, visit)
-      :random(_, seed) =>
-        each_filled_block(first, end, (at, edit block) => fill_random(seed, at, edit block), visit)
-      :sequence(_, step) => each_filled_block(
-        first,
-        end,
-        (at, edit block) => fill_sequence(step, at, edit block),
-        visit,
-      )
-    }
-  }
-}
-
-fn each_listed_block(pieces: [Piece], first: Int, end: Int, visit: fn([u32])) {
-  var before = 0
-  for piece in pieces {
-    overlap = piece[(first - before).clamp(0, piece.size)..(end - before).clamp(0, piece.size)]
-    for block in overlap.chunks(block_size) { visit(block) }
-    before += piece.size
+// Passes one of some equal parts of the hashes to `visit`, in blocks of at most `block_size`.
+pub fn Sample.each_block_of_part(self, part: Int, parts: Int, visit: fn([u32])) {
+  (first, end) = (share(@size(), part, parts), share(@size(), part + 1, parts))
+  match self {
+    :listed(hashes) => for block in hashes[first..end].chunks(block_size) { visit(block) }
+    :grouped(groups) => groups.each_block_of_part(part, parts, visit)
+    :random(_, seed) =>
+      each_filled_block(first, end, (at, edit block) => fill_random(seed, at, edit block), visit)
+    :sequence(_, step) =>
+      each_filled_block(first, end, (at, edit block) => fill_sequence(step, at, edit block), visit)
   }
 }
 
@@ -111,7 +89,7 @@ simd fn fill_sequence(step: u32, start: Int, edit hashes: [u32]) {
   }
 }
 
-// Passes every hash to `visit`, in order, in blocks of at most `block_size`.
+// Passes every hash to `visit`, in blocks of at most `block_size`.
 pub fn Sample.each_block(self, visit: fn([u32])) { @each_block_of_part(0, 1, visit) }
 
 // One block of hashes from evenly spaced places in the sample. A shorter sample's are repeated.

@@ -7,7 +7,7 @@ fn Sample.list(self) -> List<u32> {
 test "each hash is visited once, wherever the last block ends" {
   size = each(1, block_size - 1, block_size, block_size + 1, 3 * block_size + 5)
   hashes = List.filled_by(size, i => u32(3 * i))
-  expect Sample.listed([hashes]).list() == hashes
+  expect Sample.listed(hashes).list() == hashes
   expect Sample.sequence(size, 3).list() == hashes
 }
 
@@ -29,7 +29,7 @@ test "each bit of a random hash is set about half the time" {
 
 test "an excerpt is one block, drawn evenly from a sample of any size" {
   expect Sample.sequence(10 * block_size, 1).excerpt() == Sample.sequence(block_size, 10).list()
-  expect Sample.listed([[5, 6]]).excerpt()
+  expect Sample.listed([5, 6]).excerpt()
     == List.filled(block_size / 2, u32(5)) + List.filled(block_size / 2, u32(6))
   expect Sample.random(Int.max_value(), 1).excerpt().size == block_size
 }
@@ -44,22 +44,15 @@ test "a block of random hashes is the library's streams' first numbers" (seed: u
 
 test "the parts of a sample make up the whole" {
   size = each(1, 2, 2 * block_size + 5)
-  sample = each(Sample.random(size, 7), Sample.sequence(size, 0x6000_0001))
+  sample = each(
+    Sample.random(size, 7),
+    Sample.sequence(size, 0x6000_0001),
+    Sample.listed(List.filled_by(size, i => u32(i))),
+  )
   var hashes = List<u32>()
   for part in 0..3 {
     sample.each_block_of_part(part, 3, block => hashes.extend(block))
   }
 
   expect hashes == List.filled_by(size, i => sample.hash_at(i))
-}
-
-test "a list's parts needn't end where its pieces do" {
-  sample = Sample.listed([[1, 2, 3], [4], [5, 6, 7]])
-  parts = each(1..=8)
-  var hashes = List<u32>()
-  for part in 0..parts {
-    sample.each_block_of_part(part, parts, block => hashes.extend(block))
-  }
-
-  expect hashes == [1, 2, 3, 4, 5, 6, 7] and hashes == List.filled_by(7, i => sample.hash_at(i))
 }

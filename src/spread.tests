@@ -3,11 +3,11 @@ import ./reduce { hash_space }
 type SmallCount = Int where 1 <= it <= 40
 
 // Counts each bucket's hashes in turn, and finds the deviation by another formula.
-fn expect_plain_spread(method: Method, hashes: samples.Piece, count: BucketCount) {
+fn expect_plain_spread(method: Method, hashes: samples.Hashes, count: BucketCount) {
   loads =
     List.filled_by(count, bucket => { hashes.count(hash => method.bucket(hash, count) == bucket) })
 
-  spread = measure(method, :listed([hashes]), count)
+  spread = measure(method, :listed(hashes), count)
   expect spread.min_load == loads.min() and spread.max_load == loads.max()
   expect spread.empty_buckets == loads.count(load => load == 0)
 
@@ -15,7 +15,7 @@ fn expect_plain_spread(method: Method, hashes: samples.Piece, count: BucketCount
   expect (spread.deviation - deviation).abs() < 1e-9
 }
 
-test "matches a plain count" (method: Method, hashes: samples.Piece, count: SmallCount) {
+test "matches a plain count" (method: Method, hashes: samples.Hashes, count: SmallCount) {
   expect_plain_spread(method, hashes, count)
 }
 
@@ -33,7 +33,7 @@ test "a spread worked by hand" {
 }
 
 test "2^32 buckets need no counter each" {
-  spread = measure(each(Method.all), :listed([[7, 0xffff_ffff, 7]]), hash_space)
+  spread = measure(each(Method.all), :listed([7, 0xffff_ffff, 7]), hash_space)
   expect spread.min_load == 0 and spread.max_load == 2 and spread.empty_buckets == hash_space - 2
   expect (spread.deviation * 65_536.0 - F64(5).sqrt()).abs() < 1e-6
 }

@@ -3,22 +3,22 @@ import parallel
 import cpu/simd512
 import ./counters { Counters }
 import ./reduce { BucketCount, Method, hash_space }
-import ./samples { Source, block_size }
+import ./samples { Sample, block_size }
 
 pub data Table { method: Method, size: BucketCount }
 
-pub fn count<S: Source>(source: S, tables: [Table], workers: Int) -> List<Counters> {
+pub fn count(sample: Sample, tables: [Table], workers: Int) -> List<Counters> {
   require workers >= 1
 
   // The workers' tables are merged before many of their loads pass a byte, where a bucket starts to
   // take nine. Small tables aren't worth stopping for.
   largest = tables.map(table => Int(table.size)).max() else 0
-  rounds = source.size().ceil_div(max(1 << 30, 128 * largest * workers))
+  rounds = sample.size().ceil_div(max(1 << 30, 128 * largest * workers))
 
   var merged = List<Counters>()
   for round in 0..rounds {
     parts = parallel.filled_by(workers, worker => {
-      count_part(source, round * workers + worker, rounds * workers, tables)
+      count_part(sample, round * workers + worker, rounds * workers, tables)
     })
 
     for part in take parts {
@@ -33,9 +33,9 @@ pub fn count<S: Source>(source: S, tables: [Table], workers: Int) -> List<Counte
   merged
 }
 
-fn count_part<S: Source>(source: S, part: Int, parts: Int, tables: [Table]) -> List<Counters> {
+fn count_part(sample: Sample, part: Int, parts: Int, tables: [Table]) -> List<Counters> {
   var counters = tables.map(table => Counters.new(table.size)), buckets = [u32(0); block_size]
-  source.each_block_of_part(part, parts, hashes => {
+  sample.each_block_of_part(part, parts, hashes => {
     for i, table in tables {
       find_buckets(table.method, hashes, table.size, edit buckets[..hashes.size])
       counters[i].count(buckets[..hashes.size])

@@ -1,5 +1,4 @@
 import ./plain { plain_totals }
-import ./samples { Sample }
 
 test "a remainder is right on both sides of each multiple" (count: u32, hash: u32, bits: u8) {
   divisor = max(1, count >> Int(bits % 32))
@@ -20,6 +19,6 @@ test "the buckets are each method's own" (method: Method, hashes: List<u32>) {
 test "any number of workers count each hash once in each table" {
   hashes = List.filled_by(each(2, 2 * block_size + 52), i => u32(i * i) *% 0x9e37_79b9)
   tables = [Table { method: :modulo, size: 1500 }, Table { method: :multiply_shift, size: 3 }]
-  expect count(Sample.listed([hashes]), tables, each(1, 3)).map(counters => counters.totals())
+  expect count(Sample.listed(hashes), tables, each(1, 3)).map(counters => counters.totals())
     == tables.map(table => plain_totals(table.method, hashes, table.size))
 }

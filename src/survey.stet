@@ -7,7 +7,7 @@ import ./groups { Groups }
 import ./progression { Progression }
 import ./reduce { BucketCount, Method }
 import ./report
-import ./samples { Sample, Source }
+import ./samples { Sample }
 import ./spread { Spread }
 import ./streaming { Table }
 import ./sweep
@@ -57,10 +57,13 @@ pub fn run(sample: Sample, counts: [BucketCount], cores: Int) -> Survey {
     workers = min(min(cores, max_workers), sample.size().ceil_div(min_hashes_per_worker))
     dense = counts.filter(count => count / max_buckets_per_hash <= sample.size())
     largest = dense.max() else 0
-    if largest > max_cached_buckets and sample.size() <= max_grouped_hashes_per_bucket * largest {
-      count_grouped(Groups.of(sample, workers), dense, workers, edit found)
+    is_worth_grouping = sample is not :grouped(_)
+      and largest > max_cached_buckets
+      and sample.size() <= max_grouped_hashes_per_bucket * largest
+    if is_worth_grouping {
+      count_all(:grouped(Groups.of(sample, workers)), dense, workers, edit found)
     } else {
-      stream(sample, with_each_method(families.of_counts(dense)), workers, edit found)
+      count_all(sample, dense, workers, edit found)
     }
   }
 
@@ -73,9 +76,15 @@ fn with_each_method(all: [Family]) -> List<Job> {
   all.flat_map(family => counted_methods.map(method => Job { method, family }))
 }
 
-// Sweeps each large count, which also fills the table of one small family that divides it.
-fn count_grouped(hashes: Groups, counts: [BucketCount], workers: Int, edit found: Found) {
+// If the hashes are grouped, each large count is swept, which also fills the table of one small
+// family that divides it. All other families' tables are counted directly.
+fn count_all(sample: Sample, counts: [BucketCount], workers: Int, edit found: Found) {
   require workers >= 1
+
+  :grouped(hashes) = sample else {
+    stream(sample, with_each_method(families.of_counts(counts)), workers, edit found)
+    return
+  }
 
   var small = families.of_counts(counts.filter(count => count <= max_cached_buckets))
   for count in Set.of(counts.filter(count => count > max_cached_buckets)) {
@@ -91,10 +100,10 @@ fn count_grouped(hashes: Groups, counts: [BucketCount], workers: Int, edit found
     }
   }
 
-  stream(hashes, with_each_method(small), workers, edit found)
+  stream(sample, with_each_method(small), workers, edit found)
 }
 
-fn stream<S: Source>(source: S, jobs: [Job], workers: Int, edit found: Found) {
+fn stream(sample: Sample, jobs: [Job], workers: Int, edit found: Found) {
   require workers >= 1
 
   var start = 0
@@ -106,7 +115,7 @@ fn stream<S: Source>(source: S, jobs: [Job], workers: Int, edit found: Found) {
     }
 
     tables = jobs[start..end].map(job => Table { method: job.method, size: job.family.size })
-    for i, counters in streaming.count(source, tables, workers) {
+    for i, counters in streaming.count(sample, tables, workers) {
       record(jobs[start + i], counters, edit found)
     }
 

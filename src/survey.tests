@@ -29,7 +29,7 @@ test "a deviation that's on the edge of two figures is left to the plain count" 
 
 test "a list is reported as by the plain count" (hashes: List<u32>, counts: List<SmallCount>) {
   all_counts: List<BucketCount> = counts.first_items(5).map(count => Int(count))
-  expect_plain_report(:listed([hashes + [7]]), all_counts + [128, hash_space])
+  expect_plain_report(:listed(hashes + [7]), all_counts + [128, hash_space])
 }
 
 test "tables that need several passes are reported as by the plain count" {
@@ -38,5 +38,9 @@ test "tables that need several passes are reported as by the plain count" {
 
 test "counts that need the hashes grouped are reported as by the plain count" {
   set_time_limit(120s)
-  expect_plain_report(:random(20_000, 1), [12, 1000, 1024, 65_536, 33 << 16])
+  expect_plain_report(:random(20_000, 1), [12, 1000, 1024, 65_536, 33 << 16, hash_space])
+}
+
+test "hashes that come grouped are reported as by the plain count" {
+  expect_plain_report(:grouped(Groups.of(:random(500, 1), 2)), [3, 1024, hash_space])
 }

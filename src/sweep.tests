@@ -19,7 +19,7 @@ test "a sweep and its coarser table match a plain count" {
     each((1 << 20, 1024, 2), (1_200_003, 400_001, 3), (2_500_000, 1000, 1))
   method = each(Method.modulo, Method.multiply_shift)
   hashes = awkward_hashes(buckets)
-  outcome = count(Groups.of(:listed([hashes]), 2), method, buckets, coarser_size, workers)
+  outcome = count(Groups.of(:listed(hashes), 2), method, buckets, coarser_size, workers)
   expect outcome.totals == plain_totals(method, hashes, buckets)
   expect outcome.coarser?.totals() == plain_totals(method, hashes, coarser_size)
 }
