@@ -48,7 +48,7 @@ fn count_part(sample: Sample, part: Int, parts: Int, tables: [Table]) -> List<Co
 // Gives the timed loop's buckets, but with no division for modulo.
 pub simd fn find_buckets(method: Method, hashes: [u32], count: BucketCount, edit buckets: [u32]) {
   require buckets.size == hashes.size
-  tested claim every i in 0..hashes.size { buckets[i] == method.bucket(hashes[i], count) }
+  claim every i in 0..hashes.size { buckets[i] == method.bucket(hashes[i], count) }
 
   simd512.enable()
   narrow_count = u32.of(count) else {
@@ -70,10 +70,28 @@ pub simd fn find_buckets(method: Method, hashes: [u32], count: BucketCount, edit
 
 inline fn remainder(hash: u32, count: u32, reciprocal: u32) -> u32 {
   require count >= 1, reciprocal == (hash_space - 1) / count
-  tested claim result == hash % count
+  claim result == hash % count
 
-  // The quotient is right, or one too small.
   quotient = u32((u64(hash) * u64(reciprocal)) >> 32)
+  proof { quotient_is_close(hash, count, reciprocal, quotient) }
   rest = hash -% quotient *% count
   min(rest, rest -% count)
+}
+
+// The quotient is right, or one too small.
+proof fn quotient_is_close(hash: Int, count: Int, reciprocal: Int, quotient: Int) {
+  require 0 <= hash < hash_space, count >= 1
+  require reciprocal == (hash_space - 1) / count, quotient == hash * reciprocal / hash_space
+  claim 0 <= quotient * count <= hash
+  claim hash % count == hash - quotient * count or hash % count == hash - quotient * count - count
+  claim hash - quotient * count < 2 * count
+
+  prove hash_space - count <= reciprocal * count < hash_space
+  prove hash * (hash_space - count) <= hash * (reciprocal * count) <= hash * hash_space
+  prove quotient * hash_space <= hash * reciprocal < (quotient + 1) * hash_space
+  prove quotient * hash_space * count <= hash * reciprocal * count
+  prove hash * reciprocal * count < (quotient + 1) * hash_space * count
+  prove hash * count < hash_space * count
+  prove quotient * count <= hash < (quotient + 2) * count
+  prove hash / count == quotient or hash / count == quotient + 1
 }
