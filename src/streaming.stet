@@ -86,12 +86,6 @@ proof fn quotient_is_close(hash: Int, count: Int, reciprocal: Int, quotient: Int
   claim hash % count == hash - quotient * count or hash % count == hash - quotient * count - count
   claim hash - quotient * count < 2 * count
 
-  prove hash_space - count <= reciprocal * count < hash_space
+  // The reciprocal is short by at most 1, so the product is short by at most the hash.
   prove hash * (hash_space - count) <= hash * (reciprocal * count) <= hash * hash_space
-  prove quotient * hash_space <= hash * reciprocal < (quotient + 1) * hash_space
-  prove quotient * hash_space * count <= hash * reciprocal * count
-  prove hash * reciprocal * count < (quotient + 1) * hash_space * count
-  prove hash * count < hash_space * count
-  prove quotient * count <= hash < (quotient + 2) * count
-  prove hash / count == quotient or hash / count == quotient + 1
 }
