@@ -42,3 +42,14 @@ multiply-shift 0 23 43,396 2.44
 modulo 0 10 36,793,933 1.00
 multiply-shift 0 11 36,785,547 1.000
 END
+
+# The widest tables that are swept, against the plain count too.
+"$PROGRAM" -t 1ms -b 4294967296 -b 4294967295 random -n 40000000 > out
+awk '/%/ { print $1, $4, $5, $6, $7 }' out > rows
+diff - rows <<END
+modulo 0 4 4,255,152,895 0.0965
+multiply-shift 0 4 4,255,152,895 0.0965
+mask 0 4 4,255,152,895 0.0965
+modulo 0 4 4,255,152,894 0.0965
+multiply-shift 0 4 4,255,152,894 0.0965
+END
