@@ -1,6 +1,9 @@
 # Notes
 
 ## Open questions
+- SPEC.md says that the tool "reduces every hash" by each method. That's taken to say what the spread
+  has to be, and not how it's found. So most sequences' spreads come from arithmetic, a mask's from
+  modulo's, and a count's from that of a multiple of it. The timed loop really runs each method.
 - SPEC.md doesn't give the format of a file of hashes. It's taken to be text, with one hash on each
   line. Raw 4-byte words aren't read.
 - SPEC.md doesn't say what "time per hash" covers. It's taken to be the batched loop's time on
@@ -24,6 +27,9 @@
   A sample with no hashes is refused.
 - A sequence wraps around at 2^32. `--step` and `--seed` are 1 by default, and a seed always gives
   the same hashes.
+- Nothing is printed until every count's spread has been found, and no counting runs during the timing.
+- The figures for the spread don't depend on the number of cores. A deviation that's on the edge
+  between two printed figures is counted again by the plain, slower way, which decides its last digit.
 - A sample of fewer than 2,048 hashes is repeated for timing, but not for the spread.
 - The count is never a constant to the timed code, so modulo really divides, even by a power of two.
 - A count of 2^32 doesn't fit in 32 bits, so it's timed with 64-bit arithmetic, which is slower.
