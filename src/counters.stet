@@ -1,5 +1,4 @@
 // A table of loads that takes one byte for most buckets, so that a million fit in a core's cache.
-import hint
 import cpu/simd512
 import ./reduce { Method }
 import ./totals { Totals }
@@ -44,7 +43,6 @@ pub fn Counters.count(edit self, buckets: [u32]) {
 
 // Taking eight in a step saves a quarter of the time.
 fn count_singly(buckets: [u32], edit low: [u8], edit high: [List<Int>]) {
-  hint.no_inline()
   var at: Size = 0
   while at + 8 <= buckets.size {
     for i in 0..8 { count_one(buckets[at + i], edit low, edit high) }
@@ -56,10 +54,7 @@ fn count_singly(buckets: [u32], edit low: [u8], edit high: [List<Int>]) {
 
 inline fn count_one(bucket: u32, edit low: [u8], edit high: [List<Int>]) {
   low[bucket] = low[bucket] +% 1
-  if low[bucket] == 0 {
-    hint.cold_path()
-    add_high(edit high, bucket, 256)
-  }
+  if low[bucket] == 0 { add_high(edit high, bucket, 256) }
 }
 
 // If there are just two neighboring buckets here, or one, returns the lower and how often the upper
@@ -86,7 +81,6 @@ inline fn Counters.add(edit self, bucket: Int, amount: Int) {
 }
 
 fn add_high(edit high: [List<Int>], bucket: Int, amount: Int) {
-  hint.no_inline()
   high_page(edit high, bucket / page_size)[bucket % page_size] += amount
 }
 

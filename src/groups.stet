@@ -1,6 +1,5 @@
 // A sample's hashes, grouped by their top 12 bits. Under either method, a group's buckets are a run
 // of at most 2^20 neighbors, so this one grouping keeps the counting for every count in the cache.
-import hint
 import parallel
 import cpu/simd512
 import ./samples { Sample, SampleSize, block_size, share }
@@ -135,14 +134,12 @@ fn Store.new(capacity: Size) -> Store {
 }
 
 fn Store.start_chunk(edit self, group: Int) {
-  hint.no_inline()
   @chunks[group].push(@used_chunks)
   @ends[group] = @used_chunks * chunk_size
   @used_chunks += 1
 }
 
 simd fn Store.add(edit self, hashes: [u32]) {
-  hint.no_inline()
   var at: Size = 0
   while at + write_ahead + 4 <= hashes.size {
     for i in 0..4 {
@@ -164,10 +161,7 @@ inline fn Store.add_one(edit self, hash: u32) {
   @bytes[at + 2] = u8.wrap(hash >> 16)
   @bytes.store_le16(at, u16.wrap(hash))
   @ends[group] = position + 1
-  if (position + 1) % chunk_size == 0 {
-    hint.cold_path()
-    @start_chunk(group)
-  }
+  if (position + 1) % chunk_size == 0 { @start_chunk(group) }
 }
 
 fn Store.each_block(self, group: Int, edit block: [u32; block_size], visit: fn([u32])) {
