@@ -2,11 +2,39 @@
 // This is the plain count, which says what the quicker ways in survey.stet have to report.
 import sorted/numbers
 import ./batch
+import ./model { Tally, tally }
 import ./reduce { BucketCount, Method }
 import ./samples { Sample, block_size }
 
 // `deviation` is the standard deviation of the loads, over all the buckets.
 pub data Spread { min_load: Int, max_load: Int, empty_buckets: Int, deviation: F64 }
+
+// Whether these are the least and the greatest of the loads, and the number that are zero.
+pub spec fn Spread.describes(self, loads: [Int]) -> Bool {
+  opaque
+  loads.has(@min_load)
+    and loads.has(@max_load)
+    and (every load in loads { @min_load <= load <= @max_load })
+    and @empty_buckets == loads.count(load => load == 0)
+}
+
+// Whether the figures are those of this tally, once the empty buckets are put back.
+pub spec fn Spread.shows(self, tally: Tally, count: Int) -> Bool {
+  @empty_buckets == count - tally.used_buckets
+    and @min_load == (if @empty_buckets > 0 { 0 } else { tally.min_load })
+    and @max_load == tally.max_load
+}
+
+pub proof fn tally_gives_the_spread(spread: Spread, loads: [Int]) {
+  require loads.size >= 1, spread.shows(tally(loads), loads.size)
+  require every load in loads { 0 <= load <= Int.max_value() }
+  claim spread.describes(loads)
+
+  model.tally_has_the_extremes(loads)
+  prove loads.count(load => load == 0) + loads.count(load => load != 0) == loads.size
+  count_range(loads, load => load == 0)
+  unfold spread.describes(loads)
+}
 
 pub fn mean_load(sample: Sample, count: BucketCount) -> F64 { F64(sample.size()) / F64(count) }
 

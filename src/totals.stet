@@ -1,4 +1,5 @@
 // Exact totals over the buckets' loads. They don't depend on the order in which loads are added.
+import ./model { Tally, even_tally }
 import ./reduce { BucketCount }
 import ./spread { Spread }
 
@@ -11,8 +12,22 @@ pub data Totals {
   sum_of_squares: i128 = 0,
 }
 
+pub spec fn Totals.tally(self) -> Tally {
+  Tally {
+    hashes: @hashes,
+    used_buckets: @used_buckets,
+    min_load: @min_load,
+    max_load: @max_load,
+    sum_of_squares: @sum_of_squares,
+  }
+}
+
 // Adds this many buckets, which each have this load.
 pub inline fn Totals.add(edit self, load: Int, buckets: Int = 1) {
+  claim if old @max_load >= 0 {
+    @tally() == (old self).tally().plus(even_tally(load, buckets))
+  }
+
   if load == 0 or buckets == 0 { return }
   @merge(Totals {
     hashes: load * buckets,
@@ -24,6 +39,8 @@ pub inline fn Totals.add(edit self, load: Int, buckets: Int = 1) {
 }
 
 pub inline fn Totals.merge(edit self, other: Totals) {
+  claim @tally() == (old self).tally().plus(other.tally())
+
   @hashes += other.hashes
   @used_buckets += other.used_buckets
   @min_load = min(@min_load, other.min_load)
@@ -32,6 +49,8 @@ pub inline fn Totals.merge(edit self, other: Totals) {
 }
 
 pub fn Totals.spread(self, count: BucketCount) -> Spread {
+  claim result.shows(@tally(), count)
+
   // The squared error is sum_of_squares - hashes² / count. Those two nearly cancel, so the whole
   // part is subtracted in integers.
   square = i128(@hashes) * @hashes

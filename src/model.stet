@@ -1,0 +1,108 @@
+// What the figures of a spread mean. Every way of counting is proved against these definitions, and
+// nothing here is compiled.
+import ./reduce { BucketCount, Method }
+
+// How many of the hashes the method puts in this bucket.
+pub spec fn load(method: Method, hashes: [u32], count: BucketCount, bucket: Int) -> Int {
+  claim 0 <= result <= hashes.size
+
+  hashes.count(hash => method.bucket(hash, count) == bucket)
+}
+
+// The load of each bucket, even an empty one.
+pub spec fn loads(method: Method, hashes: [u32], count: BucketCount) -> [Int] {
+  opaque
+
+  claim result.size == count
+  claim every bucket in 0..count { result[bucket] == load(method, hashes, count, bucket) }
+
+  range_list(0, count).map(bucket => load(method, hashes, count, bucket))
+}
+
+// The loads count each hash once.
+pub proof fn loads_add_up(method: Method, hashes: [u32], count: BucketCount) {
+  decreases hashes.size
+  claim loads(method, hashes, count).sum() == hashes.size
+
+  if hashes.size > 0 {
+    earlier = hashes[..hashes.size - 1]
+    bucket = Int(method.bucket(hashes[hashes.size - 1], count))
+    before = loads(method, earlier, count)
+    loads_add_up(method, earlier, count)
+    prove loads(method, hashes, count) == before.with_item_at(bucket, before[bucket] + 1)
+  }
+}
+
+// Totals over some loads. `min_load` leaves out the empty buckets.
+pub spec data Tally {
+  hashes: Int = 0,
+  used_buckets: Int = 0,
+  min_load: Int = Int.max_value(),
+  max_load: Int = 0,
+  sum_of_squares: Int = 0,
+}
+
+pub spec fn Tally.plus(self, other: Tally) -> Tally {
+  Tally {
+    hashes: @hashes + other.hashes,
+    used_buckets: @used_buckets + other.used_buckets,
+    min_load: min(@min_load, other.min_load),
+    max_load: max(@max_load, other.max_load),
+    sum_of_squares: @sum_of_squares + other.sum_of_squares,
+  }
+}
+
+// The tally of this many buckets, which each have this load.
+pub spec fn even_tally(load: Int, buckets: Int) -> Tally {
+  if load == 0 or buckets == 0 { return Tally {} }
+  Tally {
+    hashes: load * buckets,
+    used_buckets: buckets,
+    min_load: min(load, Int.max_value()),
+    max_load: max(load, 0),
+    sum_of_squares: load * load * buckets,
+  }
+}
+
+pub spec fn tally(loads: [Int]) -> Tally {
+  claim result.min_load <= Int.max_value(), result.max_load >= 0
+  claim result.hashes == loads.sum()
+  claim result.sum_of_squares == loads.sum(load => load * load)
+  claim result.used_buckets == loads.count(load => load != 0)
+
+  last = loads.last() else return Tally {}
+  tally(loads[..loads.size - 1]).plus(even_tally(last, 1))
+}
+
+// A tally's extremes are the least and the greatest of the loads that aren't zero.
+pub proof fn tally_has_the_extremes(loads: [Int]) {
+  require every load in loads { 0 <= load <= Int.max_value() }
+  decreases loads.size
+
+  spec found = tally(loads)
+  claim every load in loads { load == 0 or found.min_load <= load <= found.max_load }
+  claim if found.used_buckets == 0 {
+    found == Tally {}
+  } else {
+    found.min_load > 0 and loads.has(found.min_load) and loads.has(found.max_load)
+  }
+
+  if loads.size > 0 { tally_has_the_extremes(loads[..loads.size - 1]) }
+}
+
+pub proof fn tally_splits(loads: [Int], start: Int, middle: Int, end: Int) {
+  require 0 <= start <= middle <= end <= loads.size
+  decreases end - middle
+  claim tally(loads[start..end]) == tally(loads[start..middle]).plus(tally(loads[middle..end]))
+
+  if end > middle { tally_splits(loads, start, middle, end - 1) }
+}
+
+pub proof fn tally_is_even(loads: [Int], start: Int, end: Int, load: Int) {
+  require 0 <= start <= end <= loads.size
+  require every i in start..end { loads[i] == load }
+  decreases end - start
+  claim tally(loads[start..end]) == even_tally(load, end - start)
+
+  if end > start { tally_is_even(loads, start, end - 1, load) }
+}
