@@ -106,3 +106,28 @@ pub proof fn tally_is_even(loads: [Int], start: Int, end: Int, load: Int) {
 
   if end > start { tally_is_even(loads, start, end - 1, load) }
 }
+
+// It makes no difference to a tally which buckets have the loads.
+pub proof fn tally_ignores_places(loads: [Int], places: [Int], placed: [Int]) {
+  require places.size == placed.size
+  require every i, place in places { 0 <= place < loads.size and loads[place] == placed[i] }
+  require every j in 0..places.size {
+    every i in 0..j { places[i] != places[j] }
+  }
+
+  require every bucket in 0..loads.size { loads[bucket] == 0 or places.has(bucket) }
+  decreases places.size
+  claim tally(loads) == tally(placed)
+
+  if places.size == 0 {
+    tally_is_even(loads, 0, loads.size, 0)
+  } else {
+    last = places.size - 1
+    at = places[last]
+    others = loads.with_item_at(at, 0)
+    tally_ignores_places(others, places[..last], placed[..last])
+    tally_splits(loads, 0, at + 1, loads.size)
+    tally_splits(others, 0, at + 1, loads.size)
+    prove others[..at] == loads[..at] and others[at + 1..] == loads[at + 1..]
+  }
+}

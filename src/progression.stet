@@ -1,27 +1,45 @@
 // Works out a sequence's loads by arithmetic, in a time that doesn't depend on its size.
+part proofs/progression
+
+import ./model { even_tally, load, loads, tally }
 import ./reduce { BucketCount, Method, hash_space }
-import ./samples { SampleSize }
+import ./samples { SampleSize, sequence_hashes }
 import ./totals { Totals }
 
 // The hashes 0, step, 2 * step and so on, of which there are `terms`, all below 2^32. Each occurs
 // `laps` times, and the first `extra` of them once more.
 pub type Progression { step: Int, terms: Int, laps: Int, extra: Int }
   where step >= 1, 0 <= extra < terms, laps >= 1
+  claim (@terms - 1) * @step < hash_space
+
+pub spec fn Progression.hashes(self) -> [u32] {
+  opaque
+  range_list(0, @laps * @terms + @extra).map(index => @term(index % @terms))
+}
+
+spec fn Progression.term(self, index: Int) -> u32 { u32((index * @step).floor_mod(hash_space)) }
 
 // Returns none if the sequence wraps around to land between its earlier hashes.
 pub fn Progression.of_sequence(size: SampleSize, step: u32) -> Progression? {
+  claim if result is some(found) { found.hashes() == sequence_hashes(size, step) }
+
   gap = if step == 0 { hash_space } else { Int(step) }
   terms = min(size, hash_space.ceil_div(gap))
   if size > terms and hash_space % gap != 0 { return none }
-  Progression { step: gap, terms, laps: size / terms, extra: size % terms }
+  found = Progression { step: gap, terms, laps: size / terms, extra: size % terms }
+  proof is_the_sequence(found, size, step)
+  found
 }
 
 pub fn Progression.totals(self, method: Method, count: BucketCount) -> Totals {
   require method is not :mask
+  claim result.tally() == tally(loads(method, @hashes(), count))
 
   if method is :modulo {
+    proof modulo_deals_in_turn(self, count, count / count.gcd(@step))
     @in_turn(count / count.gcd(@step))
   } else if @step >= hash_space.ceil_div(count) {
+    proof wide_steps_deal_in_turn(self, count)
     @in_turn(@terms)  // A step is at least a bucket wide, so each term has a bucket to itself.
   } else {
     @in_runs(count)
@@ -30,12 +48,22 @@ pub fn Progression.totals(self, method: Method, count: BucketCount) -> Totals {
 
 // The terms are dealt out to this many buckets in turn, so the earlier ones may get more.
 fn Progression.in_turn(self, buckets: Int) -> Totals {
+  proved require buckets >= 1
+  claim result.tally() == tally(@dealt(buckets))
+
   (more_terms, more_extra) = (@terms % buckets, @extra % buckets)
   edges = [0, min(more_terms, more_extra), max(more_terms, more_extra), buckets]
   var totals = Totals {}
   for i in 0..3 {
+    invariant totals.tally() == tally(@dealt(buckets)[..edges[i]])
+
     terms = @terms / buckets + Int(edges[i] < more_terms)
     extra = @extra / buckets + Int(edges[i] < more_extra)
+    proof {
+      model.tally_is_even(@dealt(buckets), edges[i], edges[i + 1], @laps * terms + extra)
+      model.tally_splits(@dealt(buckets), 0, edges[i], edges[i + 1])
+    }
+
     totals.add(@laps * terms + extra, edges[i + 1] - edges[i])
   }
 
@@ -45,8 +73,11 @@ fn Progression.in_turn(self, buckets: Int) -> Totals {
 // Multiply-shift gives each bucket a run of terms. Only the buckets where the extra terms end and
 // where all the terms end are special.
 fn Progression.in_runs(self, count: BucketCount) -> Totals {
+  claim result.tally() == tally(loads(:multiply_shift, @hashes(), count))
+
   middle = Int(Method.multiply_shift.bucket(u32(@extra * @step), count))
   last = Int(Method.multiply_shift.bucket(u32((@terms - 1) * @step), count))
+  proof runs_have_five_parts(self, count, middle, last)
   var totals = @whole_runs(0, middle, @laps + Int(@extra > 0), count)
   totals.add(@load(middle, count))
   if last > middle {
@@ -59,22 +90,35 @@ fn Progression.in_runs(self, count: BucketCount) -> Totals {
 
 // Whole runs differ in length by at most one, so their sum says how many are the longer kind.
 fn Progression.whole_runs(self, start: Int, end: Int, repeats: Int, count: BucketCount) -> Totals {
+  spec all = loads(:multiply_shift, @hashes(), count)
+  proved require 0 <= start <= end <= count, repeats >= 1
+  proved require @are_whole_runs(start, end, repeats, count)
+  claim result.tally() == tally(all[start..end])
+
   var totals = Totals {}
   if start == end { return totals }
   terms = @terms_before(end, count) - @terms_before(start, count)
   (shorter, longer_runs) = (terms / (end - start), terms % (end - start))
+  proof runs_by_their_sum(self, count, start, end, repeats, shorter, longer_runs)
   totals.add(repeats * shorter, end - start - longer_runs)
   if longer_runs > 0 { totals.add(repeats * (shorter + 1), longer_runs) }
   totals
 }
 
 fn Progression.load(self, bucket: Int, count: BucketCount) -> Int {
+  proved require 0 <= bucket < count
+  claim result == load(:multiply_shift, @hashes(), count, bucket)
+
+  proof load_is_a_run(self, count, bucket)
   (start, end) = (@terms_before(bucket, count), @terms_before(bucket + 1, count))
   @laps * (end - start) + (min(end, @extra) - min(start, @extra))
 }
 
 // How many terms multiply-shift puts in the buckets before this one.
 fn Progression.terms_before(self, bucket: Int, count: BucketCount) -> Int {
+  proved require bucket >= 0
+  claim result == min(@terms, @run_start(bucket, count))
+
   width = i128(@step) * count
   min(@terms, Int((i128(bucket) * hash_space + width - 1) / width))
 }

@@ -16,6 +16,11 @@ pub type Sample =
 // A block and its buckets take 16 KB together, so both stay in the first-level cache.
 pub const block_size = 2048
 
+// 0, step, 2 * step and so on, wrapping around at 2^32.
+pub spec fn sequence_hashes(size: Int, step: u32) -> [u32] {
+  range_list(0, size).map(index => u32(index * step % (1 << 32)))
+}
+
 pub fn Sample.size(self) -> SampleSize {
   match self {
     :listed(hashes) => hashes.size
