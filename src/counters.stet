@@ -1,5 +1,6 @@
 // A table of loads that takes one byte for most buckets, so that a million fit in a core's cache.
 import cpu/simd512
+import ./folding { Fold }
 import ./model { tally }
 import ./reduce { Method }
 import ./totals { Totals }
@@ -221,7 +222,9 @@ pub simd fn Counters.fold_in(
   first: Int,
   loads: Loads,
 ) {
-  require finer_count % @size() == 0
+  spec fold = Fold { method, finer: finer_count, coarser: old @size() }
+  require finer_count % @size() == 0, 0 <= first, first + loads.low.size <= finer_count
+  claim @has_gained(old self, fold, first, loads.list())
 
   simd512.enable()
   ratio = finer_count / @size()
@@ -229,42 +232,100 @@ pub simd fn Counters.fold_in(
   if method is :multiply_shift and ratio > 1 {
     var bucket = first / ratio
     while at < loads.low.size {
+      invariant 0 <= at <= loads.low.size, @has_gained(old self, fold, first, loads.list()[..at])
+      invariant at == loads.low.size or bucket * ratio <= first + at < (bucket + 1) * ratio
+
       end = min(loads.low.size, (bucket + 1) * ratio - first)
+      proof {
+        prove every finer in first + at..first + end { fold.target(finer) == bucket }
+        folding.gain_of_a_run(fold, first + at, loads.list()[at..end], bucket)
+        folding.gain_splits(fold, first, loads.list(), at, end)
+      }
+
       @add(bucket, loads.part(at, end).sum())
       (at, bucket) = (end, bucket + 1)
     }
   } else {
     while at < loads.low.size {
+      invariant 0 <= at <= loads.low.size, @has_gained(old self, fold, first, loads.list()[..at])
+
       bucket = (first + at) % @size()
       room = min(page_size - bucket % page_size, @size() - bucket)
       end = min(loads.low.size, at + room)
+      proof {
+        prove every finer in first + at..first + end {
+          fold.target(finer) == bucket + finer - (first + at)
+        }
+
+        folding.gain_of_neighbors(fold, first + at, loads.list()[at..end], bucket)
+        folding.gain_splits(fold, first, loads.list(), at, end)
+      }
+
       @add_within_page(bucket, loads.part(at, end))
       at = end
     }
   }
 }
 
+// Whether this is the earlier table with these loads folded into it.
+pub spec fn Counters.has_gained(
+  self,
+  earlier: Counters,
+  fold: Fold,
+  first: Int,
+  loads: [Int],
+) -> Bool {
+  @size() == earlier.size() and every bucket in 0..@size() {
+    @load(bucket) == earlier.load(bucket) + fold.gain(first, loads, bucket)
+  }
+}
+
 // Adds in all of a table whose size is a multiple of this one's.
 pub fn Counters.fold_in_table(edit self, method: Method, finer: Counters) {
+  spec fold = Fold { method, finer: finer.size(), coarser: old @size() }
+  claim @has_gained(old self, fold, 0, finer.loads())
+
   for index in 0..finer.high.size {
+    spec done = min(finer.size(), index * page_size)
+
+    invariant @has_gained(old self, fold, 0, finer.loads()[..done])
+
+    proof folding.gain_splits(fold, 0, finer.loads(), done, min(finer.size(), done + page_size))
     @fold_in(method, finer.size(), index * page_size, finer.page(index))
   }
 }
 
 inline fn Counters.add_within_page(edit self, first: Int, loads: Loads) {
+  proved require first >= 0, first % page_size + loads.list().size <= page_size
+  claim @size() == old @size()
+  claim every bucket in 0..@size() {
+    @load(bucket) == (old self).load(bucket) + (loads.list().get(bucket - first) else 0)
+  }
+
   size = loads.low.size
   if loads.high.is_empty() and add_if_all_fit(loads.low, edit @low[first..first + size]) { return }
 
-  edit high = high_page(edit @high, first / page_size)[first % page_size..][..size]
+  add_high_parts(loads, edit high_page(edit @high, first / page_size)[first % page_size..][..size])
+}
+
+inline fn add_high_parts(loads: Loads, edit high: [Int]) {
+  require high.size == loads.low.size
+  claim every i in 0..high.size { high[i] == (old high)[i] + loads.list()[i] }
+
   for i, load in loads.low { high[i] += load }
   for i, load in loads.high { high[i] += load }
 }
 
 inline fn add_if_all_fit(loads: [u8], edit low: [u8]) -> Bool {
   require loads.size == low.size
+  claim every i in 0..low.size {
+    low[i] == (old low)[i] + if result { loads[i] } else { 0 }
+  }
 
   var overflow: u8 = 0
   for i in 0..low.size {
+    invariant overflow != 0 or every k in 0..i { low[k] + loads[k] <= 255 }
+
     overflow |= low[i].saturating_add(loads[i]) ^ (low[i] +% loads[i])
   }
 
