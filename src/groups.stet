@@ -2,7 +2,7 @@
 // of at most 2^20 neighbors, so this one grouping keeps the counting for every count in the cache.
 import parallel
 import cpu/simd512
-import ./samples { Sample, SampleSize, block_size, share }
+import ./samples { Cursor, Sample, SampleSize, block_size }
 
 const low_bits = 20
 pub const group_width = 1 << low_bits
@@ -91,34 +91,47 @@ pub fn Groups.join(take groupers: List<Grouper>) -> Groups {
 pub fn Groups.of(sample: Sample, workers: Int) -> Groups {
   require workers >= 1
 
-  Groups.join(parallel.filled_by(workers, worker => {
-    var grouper = Grouper.new(sample.size().ceil_div(workers), sample.size().ceil_div(block_size))
-    sample.each_block_of_part(worker, workers, block => grouper.add(block))
-    grouper
-  }))
+  Groups.join(parallel.filled_by(workers, worker => group_part(sample, worker, workers)))
 }
 
-// Passes one group's hashes to `visit`, in blocks of at most `block_size`.
-pub fn Groups.each_block_of_group(
-  self,
-  group: Int,
-  edit block: [u32; block_size],
-  visit: fn([u32]),
-) {
-  for i, store in @stores {
-    if i + 1 < @stores.size { @stores[i + 1].prefetch_group(group) }
-    store.each_block(group, edit block, visit)
+fn group_part(sample: Sample, part: Int, parts: Int) -> Grouper {
+  var grouper = Grouper.new(sample.size().ceil_div(parts), sample.size().ceil_div(block_size))
+  var cursor = sample.start_part(part, parts), block = [u32(0); block_size]
+  loop {
+    size = sample.read(edit cursor, edit block)
+    if size == 0 { return grouper }
+    grouper.add(block[..size])
   }
 }
 
-pub fn Groups.each_block_of_part(self, part: Int, parts: Int, visit: fn([u32])) {
-  total = @stores.size * group_count
-  var block = [u32(0); block_size]
-  for i in share(total, part, parts)..share(total, part + 1, parts) {
-    store = @stores[i / group_count]
-    store.prefetch_group((i + 1) % group_count)
-    store.each_block(i % group_count, edit block, visit)
+// A pile is the hashes that one store has of one group. They're numbered store by store.
+pub fn Groups.pile_count(self) -> Int { @stores.size * group_count }
+
+// The start of one group's hashes.
+pub fn Groups.start_group(self, group: Int) -> Cursor {
+  Cursor { next: group, end: @pile_count(), stride: group_count }
+}
+
+// Puts the next hashes at the start of `block`, and returns how many. That's 0 only at the end.
+pub fn Groups.read(self, edit cursor: Cursor, edit block: [u32; block_size]) -> Size {
+  while cursor.next < cursor.end {
+    later = cursor.next + cursor.stride
+    if cursor.offset == 0 and later < cursor.end {
+      @stores[later / group_count].prefetch_group(later % group_count)
+    }
+
+    store = @stores[cursor.next / group_count]
+    size = store.read(cursor.next % group_count, cursor.offset, edit block)
+    if size == read_block {
+      cursor.offset += size
+    } else {
+      (cursor.next, cursor.offset) = (later, 0)
+    }
+
+    if size > 0 { return size }
   }
+
+  0
 }
 
 fn Store.new(capacity: Size) -> Store {
@@ -164,14 +177,15 @@ inline fn Store.add_one(edit self, hash: u32) {
   if (position + 1) % chunk_size == 0 { @start_chunk(group) }
 }
 
-fn Store.each_block(self, group: Int, edit block: [u32; block_size], visit: fn([u32])) {
+// Reads a short block of a group's hashes, from a multiple of `read_block`.
+fn Store.read(self, group: Int, start: Size, edit block: [u32; block_size]) -> Size {
   chunks = @chunks[group]
-  size = (chunks.size - 1) * chunk_size + @ends[group] % chunk_size
-  for start in 0..size by read_block {
-    filled = min(read_block, size - start)
-    @unpack(group, chunks[start / chunk_size..], edit block[..filled.round_up(chunk_size)])
-    visit(block[..filled])
+  size = min(read_block, (chunks.size - 1) * chunk_size + @ends[group] % chunk_size - start)
+  if size > 0 {
+    @unpack(group, chunks[start / chunk_size..], edit block[..size.round_up(chunk_size)])
   }
+
+  size
 }
 
 // Fills `hashes` from the first of these chunks.

@@ -1,7 +1,7 @@
+import ./plain { hashes_from, hashes_of }
+
 fn Groups.list_group(self, group: Int) -> List<u32> {
-  var hashes = List<u32>(), block = [u32(0); block_size]
-  @each_block_of_group(group, edit block, part => hashes.extend(part))
-  hashes
+  hashes_from(:grouped(self), @start_group(group))
 }
 
 test "a group has its own hashes, wherever its last chunk ends" {
@@ -16,14 +16,7 @@ test "a group has its own hashes, wherever its last chunk ends" {
 
 test "the parts of the groups make up the sample" {
   sample = Sample.random(3000, 1)
-  groups = Groups.of(sample, 2)
-  var grouped = List<u32>(), original = List<u32>()
-  for part in 0..3 {
-    groups.each_block_of_part(part, 3, block => grouped.extend(block))
-  }
-
-  sample.each_block(block => original.extend(block))
-  expect grouped.sorted() == original.sorted()
+  expect hashes_of(:grouped(Groups.of(sample, 2)), 3).sorted() == hashes_of(sample).sorted()
 }
 
 test "a grouper takes more hashes than it expected, and picks some from across them" {

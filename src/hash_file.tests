@@ -1,21 +1,16 @@
 import system { FakeDisk }
+import ./plain { hashes_of }
 
 with Fs, Disk, FileInfo, FileControl = FakeDisk.new()
 
-fn list(sample: Sample) -> List<u32> {
-  var hashes = List<u32>()
-  sample.each_block(block => hashes.extend(block))
-  hashes
-}
-
 fn read_text(text: Str) -> List<u32> {
   io.save("hashes", text)
-  list(read_hashes("hashes", 4))
+  hashes_of(read_hashes("hashes", 4))
 }
 
 fn read_text_in_parts(text: Str, parts: Int, max_listed: Int = 100) -> List<u32> {
   io.save("hashes", text)
-  list(read_in_parts(io.open("hashes"), text.size, parts, max_listed))
+  hashes_of(read_in_parts(io.open("hashes"), text.size, parts, max_listed))
 }
 
 test "blank lines, spaces and line endings don't matter" {

@@ -1,5 +1,6 @@
 // These tests run the real main on a simulated machine.
 import server/scenarios { CommandResult, run_command }
+import ./plain { hashes_of }
 
 fn with_tool(scene: fn()) {
   files: [(Str, [u8])] = [
@@ -40,11 +41,7 @@ test "a generator reports what a file of its hashes does" with scenarios {
     expect run_command("-b 6 sequence -n 4 --step 9")
       == run_command("-b 6 file -", input: "0\n9\n18\n27")
 
-    var lines = ""
-    Sample.random(500, 7).each_block(block => {
-      for hash in block { lines.add("{hash}\n") }
-    })
-
+    lines = hashes_of(:random(500, 7)).map(hash => "{hash}\n").join("")
     expect run_command("-b 6 random -n 500 --seed 7") == run_command("-b 6 file -", input: lines)
   })
 }

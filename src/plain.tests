@@ -1,5 +1,6 @@
-// The model that the fast ways of counting are compared with.
+// The model that the fast ways of counting are compared with, and ways to list a sample.
 import ./reduce { BucketCount, Method }
+import ./samples { Cursor, Sample, block_size }
 import ./totals { Totals }
 
 pub fn plain_totals(method: Method, hashes: [u32], count: BucketCount) -> Totals {
@@ -13,4 +14,17 @@ pub fn plain_totals(method: Method, hashes: [u32], count: BucketCount) -> Totals
     max_load: loads.max() else 0,
     sum_of_squares: loads.sum(load => load * load),
   }
+}
+
+pub fn hashes_from(sample: Sample, start: Cursor) -> List<u32> {
+  var hashes = List<u32>(), cursor = start, block = [u32(0); block_size]
+  loop {
+    size = sample.read(edit cursor, edit block)
+    if size == 0 { return hashes }
+    hashes.extend(block[..size])
+  }
+}
+
+pub fn hashes_of(sample: Sample, parts: Int = 1) -> List<u32> {
+  List.filled_by(parts, part => hashes_from(sample, sample.start_part(part, parts))).flatten()
 }

@@ -42,26 +42,28 @@ inline fn Sample.hash_at(self, index: Int) -> u32 {
   }
 }
 
-// Passes one of some equal parts of the hashes to `visit`, in blocks of at most `block_size`.
-pub fn Sample.each_block_of_part(self, part: Int, parts: Int, visit: fn([u32])) {
-  (first, end) = (share(@size(), part, parts), share(@size(), part + 1, parts))
-  match self {
-    :listed(hashes) => for block in hashes[first..end].chunks(block_size) { visit(block) }
-    :grouped(groups) => groups.each_block_of_part(part, parts, visit)
-    :random(_, seed) =>
-      each_filled_block(first, end, (at, edit block) => fill_random(seed, at, edit block), visit)
-    :sequence(_, step) =>
-      each_filled_block(first, end, (at, edit block) => fill_sequence(step, at, edit block), visit)
-  }
+// What's left to read of a sample: its hashes from `next` up to `end`. For a grouped sample those
+// are piles, of which it takes every `stride`th, and `offset` is how far it is through the next.
+pub data Cursor { next: Int, end: Int, stride: Size = 1, offset: Size = 0 }
+
+// The start of one of some equal parts of the hashes.
+pub fn Sample.start_part(self, part: Int, parts: Int) -> Cursor {
+  total = if self is :grouped(groups) { groups.pile_count() } else { @size() }
+  Cursor { next: share(total, part, parts), end: share(total, part + 1, parts) }
 }
 
-fn each_filled_block(first: Int, end: Int, fill: fn(Int, edit [u32]), visit: fn([u32])) {
-  var block = [u32(0); block_size]
-  for start in first..end by block_size {
-    size = min(block_size, end - start)
-    fill(start, edit block[..size])
-    visit(block[..size])
+// Puts the next hashes at the start of `block`, and returns how many. That's 0 only at the end.
+pub fn Sample.read(self, edit cursor: Cursor, edit block: [u32; block_size]) -> Size {
+  (first, size) = (cursor.next, (cursor.end - cursor.next).clamp(0, block_size))
+  match self {
+    :grouped(groups) => return groups.read(edit cursor, edit block)
+    :listed(hashes) => block[..size].copy_from(hashes[first..first + size])
+    :random(_, seed) => fill_random(seed, first, edit block[..size])
+    :sequence(_, step) => fill_sequence(step, first, edit block[..size])
   }
+
+  cursor.next += size
+  size
 }
 
 // How much of `total` the first few of some equal parts have.
@@ -93,9 +95,6 @@ simd fn fill_sequence(step: u32, start: Int, edit hashes: [u32]) {
     next = next +% step
   }
 }
-
-// Passes every hash to `visit`, in blocks of at most `block_size`.
-pub fn Sample.each_block(self, visit: fn([u32])) { @each_block_of_part(0, 1, visit) }
 
 // One block of hashes from evenly spaced places in the sample. A shorter sample's are repeated.
 pub fn Sample.excerpt(self) -> List<u32> {

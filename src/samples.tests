@@ -1,8 +1,6 @@
-fn Sample.list(self) -> List<u32> {
-  var hashes = List<u32>()
-  @each_block(block => hashes.extend(block))
-  hashes
-}
+import ./plain { hashes_of }
+
+fn Sample.list(self) -> List<u32> { hashes_of(self) }
 
 test "each hash is visited once, wherever the last block ends" {
   size = each(1, block_size - 1, block_size, block_size + 1, 3 * block_size + 5)
@@ -49,10 +47,5 @@ test "the parts of a sample make up the whole" {
     Sample.sequence(size, 0x6000_0001),
     Sample.listed(List.filled_by(size, i => u32(i))),
   )
-  var hashes = List<u32>()
-  for part in 0..3 {
-    sample.each_block_of_part(part, 3, block => hashes.extend(block))
-  }
-
-  expect hashes == List.filled_by(size, i => sample.hash_at(i))
+  expect hashes_of(sample, 3) == List.filled_by(size, i => sample.hash_at(i))
 }

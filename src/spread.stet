@@ -85,11 +85,13 @@ fn each_sorted_load(method: Method, sample: Sample, count: BucketCount, visit: f
 }
 
 fn each_reduced_block(method: Method, sample: Sample, count: BucketCount, visit: fn([u32])) {
-  var buckets = [u32(0); block_size]
-  sample.each_block(hashes => {
-    batch.reduce_by_eights(method, hashes, count, edit buckets[..hashes.size])
-    visit(buckets[..hashes.size])
-  })
+  var cursor = sample.start_part(0, 1), block = [u32(0); block_size], buckets = [u32(0); block_size]
+  loop {
+    size = sample.read(edit cursor, edit block)
+    if size == 0 { return }
+    batch.reduce_by_eights(method, block[..size], count, edit buckets[..size])
+    visit(buckets[..size])
+  }
 }
 
 // Running totals over the buckets that aren't empty.

@@ -35,14 +35,15 @@ pub fn count(sample: Sample, tables: [Table], workers: Int) -> List<Counters> {
 
 fn count_part(sample: Sample, part: Int, parts: Int, tables: [Table]) -> List<Counters> {
   var counters = tables.map(table => Counters.new(table.size)), buckets = [u32(0); block_size]
-  sample.each_block_of_part(part, parts, hashes => {
+  var cursor = sample.start_part(part, parts), block = [u32(0); block_size]
+  loop {
+    size = sample.read(edit cursor, edit block)
+    if size == 0 { return counters }
     for i, table in tables {
-      find_buckets(table.method, hashes, table.size, edit buckets[..hashes.size])
-      counters[i].count(buckets[..hashes.size])
+      find_buckets(table.method, block[..size], table.size, edit buckets[..size])
+      counters[i].count(buckets[..size])
     }
-  })
-
-  counters
+  }
 }
 
 // Gives the timed loop's buckets, but with no division for modulo.

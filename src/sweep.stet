@@ -88,10 +88,13 @@ fn Sweep.count(edit self, hashes: Groups, all_runs: [Run]) {
       open += page_size
     }
 
-    hashes.each_block_of_group(run.group, edit block, part => {
-      find_places(@method, @buckets, run, u32(ring.size()), part, edit places[..part.size])
-      ring.count(places[..part.size])
-    })
+    var cursor = hashes.start_group(run.group)
+    loop {
+      size = hashes.read(edit cursor, edit block)
+      if size == 0 { break }
+      find_places(@method, @buckets, run, u32(ring.size()), block[..size], edit places[..size])
+      ring.count(places[..size])
+    }
   }
 
   for first in open..@end by page_size { @close_page(first, edit ring) }

@@ -1,10 +1,8 @@
-import ./plain { plain_totals }
-import ./samples { Sample }
+import ./plain { hashes_of, plain_totals }
 
 // Random hashes, those at the edges of groups and of tables, and keys that pass a byte.
 fn awkward_hashes(buckets: Int) -> List<u32> {
-  var hashes = List<u32>()
-  Sample.random(1500, 3).each_block(block => hashes.extend(block))
+  var hashes = hashes_of(:random(1500, 3))
   for edge in [0, group_width, 7 * group_width, buckets / 3, buckets, 2 * buckets, (1 << 32) / 3] {
     for offset in -2..=2 { hashes.push(u32.wrap(edge + offset)) }
   }
