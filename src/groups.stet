@@ -1,5 +1,7 @@
 // A sample's hashes, grouped by their top 12 bits. Under either method, a group's buckets are a run
 // of at most 2^20 neighbors, so this one grouping keeps the counting for every count in the cache.
+part proofs/groups
+
 import parallel
 import cpu/simd512
 import ./samples { Cursor, Sample, SampleSize, block_size }
@@ -25,13 +27,30 @@ const read_block = 256
 
 // Some of the hashes. `chunks` lists each group's chunks. All are full but the last, whose first
 // free position is in `ends`.
-type Store { bytes: List<u8>, chunks: List<List<u32>>, ends: [u32; group_count], used_chunks: u32 }
+type Store {
+  bytes: List<u8>,
+  chunks: List<List<u32>>,
+  ends: [u32; group_count],
+  used_chunks: u32,
+  hashes: ProofOnly<List<u32>>,
+}
+
+pub spec fn in_group(hashes: [u32], group: Int) -> [u32] {
+  hashes.filter(hash => hash / group_width == group)
+}
+
+spec fn hashes_in(stores: [Store]) -> [u32] { stores.flat_map(store => store.hashes) }
 
 pub type Groups {
   stores: List<Store>,
   pub readonly size: SampleSize,
   pub readonly picks: List<u32>,
 }
+  claim every store in @stores { store.is_valid() }
+  claim @size == hashes_in(@stores).size
+
+// The hashes that were added, in that order.
+pub spec fn Groups.hashes(self) -> [u32] { hashes_in(@stores) }
 
 // Groups one worker's hashes as they come. It also keeps one in every `pick_interval` in its
 // original order, for the timed excerpt.
@@ -43,9 +62,15 @@ pub type Grouper {
   pub readonly size: Int,
   picks: List<u32>,
 }
+  claim every store in @stores { store.is_valid() }
+  claim @size == hashes_in(@stores).size
+
+pub spec fn Grouper.hashes(self) -> [u32] { hashes_in(@stores) }
 
 // It sets room aside for `expected` hashes at a time, and only touches the memory that it fills.
 pub fn Grouper.new(expected: Int, pick_interval: SampleSize) -> Grouper {
+  claim result.hashes() == []
+
   Grouper {
     store_size: expected.clamp(1, max_store_size),
     pick_interval,
@@ -57,6 +82,8 @@ pub fn Grouper.new(expected: Int, pick_interval: SampleSize) -> Grouper {
 }
 
 pub fn Grouper.add(edit self, hashes: [u32]) {
+  claim @hashes() == (old self).hashes() + hashes
+
   for i in (-@size).floor_mod(@pick_interval)..hashes.size by @pick_interval {
     @picks.push(hashes[i])
   }
@@ -65,6 +92,9 @@ pub fn Grouper.add(edit self, hashes: [u32]) {
 
   var at: Size = 0
   while at < hashes.size {
+    invariant at <= hashes.size, every store in @stores { store.is_valid() }
+    invariant hashes_in(@stores) == (old self).hashes() + hashes[..at]
+
     if @room == 0 {
       @stores.push(Store.new(@store_size))
       @room = @store_size
@@ -78,8 +108,13 @@ pub fn Grouper.add(edit self, hashes: [u32]) {
 
 // Between them, the groupers need at least one hash.
 pub fn Groups.join(take groupers: List<Grouper>) -> Groups {
+  claim result.hashes() == groupers.flat_map(grouper => grouper.hashes())
+
   var stores = List<Store>(), size = 0, picks = List<u32>()
-  for grouper in take groupers {
+  for at, grouper in take groupers {
+    invariant size == hashes_in(stores).size, every store in stores { store.is_valid() }
+    invariant hashes_in(stores) == (old groupers)[..at].flat_map(each => each.hashes())
+
     size += grouper.size
     picks.extend(grouper.picks)
     stores.append(take grouper.stores)
@@ -135,14 +170,27 @@ pub fn Groups.read(self, edit cursor: Cursor, edit block: [u32; block_size]) -> 
 }
 
 fn Store.new(capacity: Size) -> Store {
+  claim result.is_valid(), result.hashes == []
+
   var store = Store {
     bytes: List.filled((capacity / chunk_size + group_count) * chunk_bytes, u8(0)),
     chunks: List.filled(group_count, List<u32>()),
     ends: [0; group_count],
     used_chunks: 0,
+    hashes: proof_only([]),
   }
 
-  for group in 0..group_count { store.start_chunk(group) }
+  for group in 0..group_count {
+    invariant store.used_chunks == group, store.chunks.size == group_count, store.hashes == []
+    invariant every each in 0..group {
+      store.chunks[each] == [u32(each)] and store.ends[each] == each * chunk_size
+    }
+
+    invariant every each in group..group_count { store.chunks[each].size == 0 }
+
+    store.start_chunk(group)
+  }
+
   store
 }
 
@@ -153,9 +201,16 @@ fn Store.start_chunk(edit self, group: Int) {
 }
 
 simd fn Store.add(edit self, hashes: [u32]) {
+  proved require @is_valid()
+  claim @is_valid(), @hashes == old @hashes + hashes
+
   var at: Size = 0
   while at + write_ahead + 4 <= hashes.size {
+    invariant at <= hashes.size, @is_valid(), @hashes == old @hashes + hashes[..at]
+
     for i in 0..4 {
+      invariant @is_valid(), @hashes == old @hashes + hashes[..at + i]
+
       later = Int(hashes[at + i + write_ahead] >> low_bits)
       @bytes.prefetch(Int(@ends[later]) * hash_bytes + hash_bytes)
       @add_one(hashes[at + i])
@@ -164,10 +219,17 @@ simd fn Store.add(edit self, hashes: [u32]) {
     at += 4
   }
 
-  for hash in hashes[at..] { @add_one(hash) }
+  for i in at..hashes.size {
+    invariant @is_valid(), @hashes == old @hashes + hashes[..i]
+
+    @add_one(hashes[i])
+  }
 }
 
 inline fn Store.add_one(edit self, hash: u32) {
+  proved require @is_valid()
+  claim @is_valid(), @hashes == old @hashes + [hash]
+
   group = Int(hash >> low_bits)
   position = @ends[group]
   at = Int(position) * hash_bytes
@@ -175,14 +237,29 @@ inline fn Store.add_one(edit self, hash: u32) {
   @bytes.store_le16(at, u16.wrap(hash))
   @ends[group] = position + 1
   if (position + 1) % chunk_size == 0 { @start_chunk(group) }
+  @hashes = proof_only(@hashes + [hash])
+  proof adding_keeps_valid(old self, self, hash)
 }
 
 // Reads a short block of a group's hashes, from a multiple of `read_block`.
 fn Store.read(self, group: Int, start: Size, edit block: [u32; block_size]) -> Size {
+  spec pile = in_group(@hashes, group)
+  require start % read_block == 0
+  proved require @is_valid()
+  claim result == min(read_block, pile.size - start)
+  claim block[..result] == pile[start..start + result]
+
   chunks = @chunks[group]
+  proof pile_is_kept(self, group)
   size = min(read_block, (chunks.size - 1) * chunk_size + @ends[group] % chunk_size - start)
   if size > 0 {
     @unpack(group, chunks[start / chunk_size..], edit block[..size.round_up(chunk_size)])
+    prove every k in 0..size { block[k] == pile[start + k] } by {
+      prove @position(group, start + k)
+        == chunks[start / chunk_size..][k / chunk_size] * chunk_size + k % chunk_size
+      prove packed(@bytes, @position(group, start + k)) == pile[start + k] % packed_space
+      prove pile[start + k] / group_width == group
+    }
   }
 
   size
@@ -190,17 +267,27 @@ fn Store.read(self, group: Int, start: Size, edit block: [u32; block_size]) -> S
 
 // Fills `hashes` from the first of these chunks.
 simd fn Store.unpack(self, group: Int, chunks: [u32], edit hashes: [u32]) {
+  claim @has_unpacked(group, chunks, hashes, hashes.size / chunk_size * chunk_size)
+
   simd512.enable()
   top = u32(group * group_width)
   for i in 0..hashes.size / chunk_size {
+    invariant @has_unpacked(group, chunks, hashes, i * chunk_size)
+
     if chunks.get(i + read_ahead) is some(later) { @prefetch_chunk(later) }
 
-    packed = @bytes[Int(chunks[i]) * chunk_bytes..][..chunk_bytes]
-    edit unpacked = hashes[i * chunk_size..][..chunk_size]
-    for k in 0..chunk_size {
-      unpacked[k] =
-        top | u32(packed[3 * k]) | (u32(packed[3 * k + 1]) << 8) | (u32(packed[3 * k + 2]) << 16)
-    }
+    bytes = @bytes[Int(chunks[i]) * chunk_bytes..][..chunk_bytes]
+    unpack_chunk(top, bytes, edit hashes[i * chunk_size..][..chunk_size])
+  }
+}
+
+inline fn unpack_chunk(top: u32, bytes: [u8], edit hashes: [u32]) {
+  require bytes.size == chunk_bytes, hashes.size == chunk_size
+  claim every k in 0..chunk_size { hashes[k] == top | packed(bytes, k) }
+
+  for k in 0..chunk_size {
+    hashes[k] =
+      top | u32(bytes[3 * k]) | (u32(bytes[3 * k + 1]) << 8) | (u32(bytes[3 * k + 2]) << 16)
   }
 }
 
