@@ -125,14 +125,21 @@ pub fn Groups.join(take groupers: List<Grouper>) -> Groups {
 
 pub fn Groups.of(sample: Sample, workers: Int) -> Groups {
   require workers >= 1
+  claim result.hashes() == sample.hashes()
 
-  Groups.join(parallel.filled_by(workers, worker => group_part(sample, worker, workers)))
+  groupers = parallel.filled_by(workers, worker => group_part(sample, worker, workers))
+  proof groupers_have_the_sample(sample, groupers, workers)
+  Groups.join(groupers)
 }
 
 fn group_part(sample: Sample, part: Int, parts: Int) -> Grouper {
+  claim result.hashes() == sample.parts(part, part + 1, parts)
+
   var grouper = Grouper.new(sample.size().ceil_div(parts), sample.size().ceil_div(block_size))
   var cursor = sample.start_part(part, parts), block = [u32(0); block_size]
   loop {
+    invariant grouper.hashes() + sample.unread(cursor) == sample.parts(part, part + 1, parts)
+
     size = sample.read(edit cursor, edit block)
     if size == 0 { return grouper }
     grouper.add(block[..size])
@@ -142,14 +149,42 @@ fn group_part(sample: Sample, part: Int, parts: Int) -> Grouper {
 // A pile is the hashes that one store has of one group. They're numbered store by store.
 pub fn Groups.pile_count(self) -> Int { @stores.size * group_count }
 
+spec fn Groups.pile(self, index: Int) -> [u32] {
+  store = @stores.get(index / group_count) else return []
+  in_group(store.hashes, index % group_count)
+}
+
+pub spec fn Groups.piles(self, first: Int, end: Int, stride: Int) -> [u32] {
+  decreases end - first
+
+  if first >= end or stride < 1 { return [] }
+  @pile(first) + @piles(first + stride, end, stride)
+}
+
+pub spec fn Groups.unread(self, cursor: Cursor) -> [u32] {
+  if cursor.next >= cursor.end { return [] }
+  pile = @pile(cursor.next)
+  pile[min(cursor.offset, pile.size)..]
+    + @piles(cursor.next + cursor.stride, cursor.end, cursor.stride)
+}
+
 // The start of one group's hashes.
 pub fn Groups.start_group(self, group: Int) -> Cursor {
+  require 0 <= group < group_count
+  claim @unread(result) == in_group(@hashes(), group)
+
+  proof piles_of_a_group(self, group, 0)
   Cursor { next: group, end: @pile_count(), stride: group_count }
 }
 
 // Puts the next hashes at the start of `block`, and returns how many. That's 0 only at the end.
 pub fn Groups.read(self, edit cursor: Cursor, edit block: [u32; block_size]) -> Size {
+  claim result <= block_size and @unread(old cursor) == block[..result] + @unread(cursor)
+  claim result > 0 or @unread(cursor) == []
+
   while cursor.next < cursor.end {
+    invariant @unread(cursor) == @unread(old cursor)
+
     later = cursor.next + cursor.stride
     if cursor.offset == 0 and later < cursor.end {
       @stores[later / group_count].prefetch_group(later % group_count)

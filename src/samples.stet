@@ -2,6 +2,7 @@
 import random
 import cpu/simd512
 import ./groups { Groups }
+import ./reduce { hash_space }
 
 pub type SampleSize = Int where it >= 1
 pub type Hashes = List<u32> where it.size >= 1
@@ -18,7 +19,24 @@ pub const block_size = 2048
 
 // 0, step, 2 * step and so on, wrapping around at 2^32.
 pub spec fn sequence_hashes(size: Int, step: u32) -> [u32] {
-  range_list(0, size).map(index => u32(index * step % (1 << 32)))
+  range_list(0, size).map(index => u32(index * step % hash_space))
+}
+
+// All the hashes, in the order that they're read.
+pub spec fn Sample.hashes(self) -> [u32] {
+  opaque
+  match self {
+    :listed(hashes) => hashes
+    :grouped(groups) => groups.piles(0, groups.pile_count(), 1)
+    :random(size, seed) => range_list(0, size).map(index => random_hash(seed, index))
+    :sequence(size, step) => sequence_hashes(size, step)
+  }
+}
+
+pub proof fn has_its_size(sample: Sample) {
+  claim sample.hashes().size == sample.size()
+
+  if sample is :grouped(all) { groups.piles_hold_the_hashes(all) }
 }
 
 pub fn Sample.size(self) -> SampleSize {
@@ -44,16 +62,60 @@ inline fn Sample.hash_at(self, index: Int) -> u32 {
 
 // What's left to read of a sample: its hashes from `next` up to `end`. For a grouped sample those
 // are piles, of which it takes every `stride`th, and `offset` is how far it is through the next.
-pub data Cursor { next: Int, end: Int, stride: Size = 1, offset: Size = 0 }
+pub data Cursor { next: Int, end: Int, stride: Size = 1, offset: Size = 0 } where stride >= 1
+
+pub spec fn Sample.unread(self, cursor: Cursor) -> [u32] {
+  if self is :grouped(groups) { return groups.unread(cursor) }
+  if 0 <= cursor.next <= cursor.end <= @hashes().size {
+    @hashes()[cursor.next..cursor.end]
+  } else {
+    []
+  }
+}
+
+// The hashes in some of the sample's equal parts, from `first` up to `end`.
+pub spec fn Sample.parts(self, first: Int, end: Int, parts: Int) -> [u32] {
+  opaque
+  if not 0 <= first <= end <= parts or parts == 0 { return [] }
+  (start, stop) = (@units() * first / parts, @units() * end / parts)
+  if self is :grouped(groups) { return groups.piles(start, stop, 1) }
+  if 0 <= start <= stop <= @hashes().size { @hashes()[start..stop] } else { [] }
+}
+
+// Taken in turn, the parts have each hash once.
+pub proof fn parts_make_the_whole(sample: Sample, part: Int, parts: Int) {
+  require 0 <= part < parts
+  claim sample.parts(0, 0, parts) == [] and sample.parts(0, parts, parts) == sample.hashes()
+  claim sample.parts(0, part + 1, parts)
+    == sample.parts(0, part, parts) + sample.parts(part, part + 1, parts)
+
+  has_its_size(sample)
+  (middle, end) = (sample.units() * part / parts, sample.units() * (part + 1) / parts)
+  prove 0 <= middle <= end <= sample.units()
+  prove sample.units() * parts / parts == sample.units()
+  if sample is :grouped(all) { groups.piles_split(all, 0, middle, end) }
+}
+
+// What a cursor counts in.
+fn Sample.units(self) -> Int {
+  if self is :grouped(groups) { groups.pile_count() } else { @size() }
+}
 
 // The start of one of some equal parts of the hashes.
 pub fn Sample.start_part(self, part: Int, parts: Int) -> Cursor {
-  total = if self is :grouped(groups) { groups.pile_count() } else { @size() }
-  Cursor { next: share(total, part, parts), end: share(total, part + 1, parts) }
+  require 0 <= part < parts
+  claim @unread(result) == @parts(part, part + 1, parts)
+
+  Cursor { next: share(@units(), part, parts), end: share(@units(), part + 1, parts) }
 }
 
 // Puts the next hashes at the start of `block`, and returns how many. That's 0 only at the end.
 pub fn Sample.read(self, edit cursor: Cursor, edit block: [u32; block_size]) -> Size {
+  require 0 <= cursor.next, cursor.end <= @units()
+  claim result <= block_size and @unread(old cursor) == block[..result] + @unread(cursor)
+  claim result > 0 or @unread(cursor) == []
+
+  proof has_its_size(self)
   (first, size) = (cursor.next, (cursor.end - cursor.next).clamp(0, block_size))
   match self {
     :grouped(groups) => return groups.read(edit cursor, edit block)
@@ -73,25 +135,45 @@ pub fn share(total: Int, first_parts: Int, parts: Int) -> Int {
 
 const golden_gamma: u64 = 0x9e37_79b9_7f4a_7c15
 
+spec fn random_hash(seed: u64, index: Int) -> u32 {
+  scramble(u64((seed + (index * 4 + 2) * golden_gamma).floor_mod(1 << 64)))
+}
+
 // Gives `hash_at`'s hashes. A stream's first number depends on just the second of its four words of
 // SplitMix64, and those words' inputs are evenly spaced. Stepping along them saves a third of the
 // time.
 simd fn fill_random(seed: u64, start: Int, edit hashes: [u32]) {
+  proved require start >= 0
+  claim every i in 0..hashes.size { hashes[i] == random_hash(seed, start + i) }
+
   simd512.enable()
   var input = seed +% (u64.wrap(start) *% 4 +% 2) *% golden_gamma
-  for edit hash in hashes {
-    var word = (input ^ (input >> 30)) *% 0xbf58_476d_1ce4_e5b9
-    word = (word ^ (word >> 27)) *% 0x94d0_49bb_1331_11eb
-    word ^= word >> 31
-    hash = u32(((word *% 5).rotate_left(7) *% 9) >> 32)
+  for i in 0..hashes.size {
+    invariant input == (seed + ((start + i) * 4 + 2) * golden_gamma) % (1 << 64)
+    invariant every k in 0..i { hashes[k] == random_hash(seed, start + k) }
+
+    hashes[i] = scramble(input)
     input = input +% golden_gamma *% 4
   }
 }
 
+inline fn scramble(input: u64) -> u32 {
+  var word = (input ^ (input >> 30)) *% 0xbf58_476d_1ce4_e5b9
+  word = (word ^ (word >> 27)) *% 0x94d0_49bb_1331_11eb
+  word ^= word >> 31
+  u32(((word *% 5).rotate_left(7) *% 9) >> 32)
+}
+
 simd fn fill_sequence(step: u32, start: Int, edit hashes: [u32]) {
+  proved require start >= 0
+  claim every i in 0..hashes.size { hashes[i] == (start + i) * step % hash_space }
+
   var next = u32.wrap(start) *% step
-  for edit hash in hashes {
-    hash = next
+  for i in 0..hashes.size {
+    invariant next == (start + i) * step % hash_space
+    invariant every k in 0..i { hashes[k] == (start + k) * step % hash_space }
+
+    hashes[i] = next
     next = next +% step
   }
 }

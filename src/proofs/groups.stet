@@ -110,3 +110,78 @@ spec fn Store.has_unpacked(self, group: Int, chunks: [u32], hashes: [u32], done:
           | packed(@bytes, chunks[k / chunk_size] * chunk_size + k % chunk_size)
   }
 }
+
+proof fn groupers_have_the_sample(sample: Sample, groupers: [Grouper], parts: Int) {
+  require parts >= 1, groupers.size <= parts
+  require every part, grouper in groupers {
+    grouper.hashes() == sample.parts(part, part + 1, parts)
+  }
+
+  decreases groupers.size
+  claim groupers.flat_map(grouper => grouper.hashes()) == sample.parts(0, groupers.size, parts)
+  claim sample.parts(0, parts, parts) == sample.hashes()
+
+  samples.parts_make_the_whole(sample, max(0, groupers.size - 1), parts)
+  if groupers.size > 0 {
+    groupers_have_the_sample(sample, groupers[..groupers.size - 1], parts)
+  }
+}
+
+proof fn piles_of_a_group(all: Groups, group: Int, store: Int) {
+  require 0 <= group < group_count, 0 <= store <= all.stores.size
+  decreases all.stores.size - store
+  claim all.piles(store * group_count + group, all.pile_count(), group_count)
+    == in_group(hashes_in(all.stores[store..]), group)
+
+  if store < all.stores.size {
+    piles_of_a_group(all, group, store + 1)
+    prove hashes_in(all.stores[store..])
+      == all.stores[store].hashes + hashes_in(all.stores[store + 1..])
+  }
+}
+
+pub proof fn piles_split(all: Groups, first: Int, middle: Int, end: Int) {
+  require first <= middle <= end
+  decreases middle - first
+  claim all.piles(first, end, 1) == all.piles(first, middle, 1) + all.piles(middle, end, 1)
+
+  if first < middle { piles_split(all, first + 1, middle, end) }
+}
+
+// Grouping changes the hashes' order, and nothing else.
+pub proof fn piles_hold_the_hashes(all: Groups) {
+  spec piled = all.piles(0, all.pile_count(), 1)
+  claim is_permutation(piled, all.hashes()) and piled.size == all.size
+
+  prove every hash: u32 { piled.count_of(hash) == all.hashes().count_of(hash) } by {
+    group = Int(hash / group_width)
+    only_its_group_has_it(all, hash, 0, group)
+    piles_of_a_group(all, group, 0)
+    group_has_its_hashes(all.hashes(), group, hash)
+  }
+
+  permutation_size(piled, all.hashes())
+}
+
+proof fn group_has_its_hashes(hashes: [u32], group: Int, hash: u32) {
+  decreases hashes.size
+  claim in_group(hashes, group).count_of(hash)
+    == if hash / group_width == group { hashes.count_of(hash) } else { 0 }
+
+  if hashes.size > 0 { group_has_its_hashes(hashes[..hashes.size - 1], group, hash) }
+}
+
+// `own` is the first pile from `first` on that belongs to the hash's group.
+proof fn only_its_group_has_it(all: Groups, hash: u32, first: Int, own: Int) {
+  spec end = all.pile_count()
+
+  require 0 <= first <= own < first + group_count, own % group_count == hash / group_width
+  decreases end - first
+
+  claim all.piles(first, end, 1).count_of(hash) == all.piles(own, end, group_count).count_of(hash)
+
+  if first < end {
+    only_its_group_has_it(all, hash, first + 1, if first == own { own + group_count } else { own })
+    group_has_its_hashes(all.stores[first / group_count].hashes, first % group_count, hash)
+  }
+}
