@@ -1,8 +1,8 @@
 // A table of loads that takes one byte for most buckets, so that a million fit in a core's cache.
 import cpu/simd512
 import ./folding { Fold }
-import ./model { tally }
-import ./reduce { Method }
+import ./model { occurrences, tally }
+import ./reduce { BucketCount, Method }
 import ./totals { Totals }
 
 pub const page_size = 512
@@ -36,6 +36,12 @@ pub spec fn Counters.loads(self) -> [Int] {
   claim every bucket in 0..@size() { result[bucket] == @load(bucket) }
 
   range_list(0, @size()).map(bucket => @load(bucket))
+}
+
+// Whether these are the loads that the method gives for the hashes.
+pub spec fn Counters.holds(self, method: Method, hashes: [u32], count: BucketCount) -> Bool {
+  @size() == count
+    and every bucket in 0..count { @load(bucket) == model.load(method, hashes, count, bucket) }
 }
 
 // The loads of some neighboring buckets. `high` is empty if they all fit in their low bytes.
@@ -92,10 +98,6 @@ pub fn Counters.count(edit self, buckets: [u32]) {
   } else {
     count_singly(buckets, edit @low, edit @high)
   }
-}
-
-pub spec fn occurrences(buckets: [u32], bucket: Int) -> Int {
-  buckets.count(each => each == bucket)
 }
 
 // Taking eight in a step saves a quarter of the time.
@@ -282,9 +284,9 @@ pub spec fn Counters.has_gained(
 
 // Adds in all of a table whose size is a multiple of this one's.
 pub fn Counters.fold_in_table(edit self, method: Method, finer: Counters) {
-  spec fold = Fold { method, finer: finer.size(), coarser: old @size() }
-  claim @has_gained(old self, fold, 0, finer.loads())
+  claim @has_folded(old self, method, finer)
 
+  spec fold = Fold { method, finer: finer.size(), coarser: @size() }
   for index in 0..finer.high.size {
     spec done = min(finer.size(), index * page_size)
 
@@ -293,6 +295,36 @@ pub fn Counters.fold_in_table(edit self, method: Method, finer: Counters) {
     proof folding.gain_splits(fold, 0, finer.loads(), done, min(finer.size(), done + page_size))
     @fold_in(method, finer.size(), index * page_size, finer.page(index))
   }
+}
+
+pub spec fn Counters.has_folded(self, earlier: Counters, method: Method, finer: Counters) -> Bool {
+  @has_gained(
+    earlier,
+    Fold { method, finer: finer.size(), coarser: earlier.size() },
+    0,
+    finer.loads(),
+  )
+}
+
+// After a fold, the table is as if the finer table's hashes had been counted in it too.
+pub proof fn folding_adds_the_hashes(
+  after: Counters,
+  before: Counters,
+  finer: Counters,
+  method: Method,
+  own_hashes: [u32],
+  finer_hashes: [u32],
+  count: BucketCount,
+  finer_count: BucketCount,
+) {
+  require finer_count % count == 0, method is not :mask or finer_count == count
+  require before.holds(method, own_hashes, count), finer.holds(method, finer_hashes, finer_count)
+  require after.has_folded(before, method, finer)
+  claim after.holds(method, own_hashes + finer_hashes, count)
+
+  prove finer.loads() == model.loads(method, finer_hashes, finer_count)
+
+  folding.gives_the_loads(method, finer_hashes, finer_count, count)
 }
 
 inline fn Counters.add_within_page(edit self, first: Int, loads: Loads) {

@@ -33,6 +33,29 @@ pub proof fn loads_add_up(method: Method, hashes: [u32], count: BucketCount) {
   }
 }
 
+pub spec fn occurrences(buckets: [u32], bucket: Int) -> Int {
+  buckets.count(each => each == bucket)
+}
+
+// Once the hashes are reduced, a bucket's load is how often it occurs.
+pub proof fn buckets_give_the_loads(
+  method: Method,
+  hashes: [u32],
+  count: BucketCount,
+  buckets: [u32],
+) {
+  require buckets.size == hashes.size
+  require every i in 0..hashes.size { buckets[i] == method.bucket(hashes[i], count) }
+  decreases hashes.size
+  claim every bucket in 0..count {
+    occurrences(buckets, bucket) == load(method, hashes, count, bucket)
+  }
+
+  if hashes.size > 0 {
+    buckets_give_the_loads(method, hashes[..hashes.size - 1], count, buckets[..hashes.size - 1])
+  }
+}
+
 // Totals over some loads. `min_load` leaves out the empty buckets.
 pub spec data Tally {
   hashes: Int = 0,

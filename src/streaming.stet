@@ -2,47 +2,116 @@
 import parallel
 import cpu/simd512
 import ./counters { Counters }
+import ./model
 import ./reduce { BucketCount, Method, hash_space }
 import ./samples { Sample, block_size }
 
 pub data Table { method: Method, size: BucketCount }
 
+// Whether each table has these hashes' loads.
+pub spec fn are_counted(all: [Counters], tables: [Table], hashes: [u32]) -> Bool {
+  all.size == tables.size
+    and every i, table in tables { all[i].holds(table.method, hashes, table.size) }
+}
+
 pub fn count(sample: Sample, tables: [Table], workers: Int) -> List<Counters> {
   require workers >= 1
+  claim are_counted(result, tables, sample.hashes())
 
   // The workers' tables are merged before many of their loads pass a byte, where a bucket starts to
   // take nine. Small tables aren't worth stopping for.
   largest = tables.map(table => Int(table.size)).max() else 0
   rounds = sample.size().ceil_div(max(1 << 30, 128 * largest * workers))
 
+  spec all_parts = rounds * workers
   var merged = List<Counters>()
   for round in 0..rounds {
+    invariant has_merged(merged, tables, sample, round * workers, all_parts)
+
     parts = parallel.filled_by(workers, worker => {
       count_part(sample, round * workers + worker, rounds * workers, tables)
     })
 
-    for part in take parts {
+    for worker, part in take parts {
+      spec done = round * workers + worker
+
+      invariant has_merged(merged, tables, sample, done, all_parts)
+
+      proof samples.parts_make_the_whole(sample, done, all_parts)
       if merged.is_empty() {
         merged = part
       } else {
-        merged.parallel_each((i, edit total) => total.fold_in_table(tables[i].method, part[i]))
+        spec earlier = merged
+        merge(tables, part, edit merged)
+        prove every i, table in tables {
+          merged[i].holds(table.method, sample.parts(0, done + 1, all_parts), table.size)
+        } by {
+          counters.folding_adds_the_hashes(
+            merged[i],
+            earlier[i],
+            part[i],
+            table.method,
+            sample.parts(0, done, all_parts),
+            sample.parts(done, done + 1, all_parts),
+            table.size,
+            table.size,
+          )
+        }
       }
     }
   }
 
+  proof samples.parts_make_the_whole(sample, 0, all_parts)
   merged
 }
 
+spec fn has_merged(
+  merged: [Counters],
+  tables: [Table],
+  sample: Sample,
+  done: Int,
+  parts: Int,
+) -> Bool {
+  if done == 0 {
+    merged.size == 0
+  } else {
+    are_counted(merged, tables, sample.parts(0, done, parts))
+  }
+}
+
+fn merge(tables: [Table], part: [Counters], edit merged: [Counters]) {
+  require part.size == tables.size, merged.size == tables.size
+  claim every i in 0..tables.size {
+    merged[i].has_folded((old merged)[i], tables[i].method, part[i])
+  }
+
+  merged.parallel_each((i, edit total) => total.fold_in_table(tables[i].method, part[i]))
+}
+
 fn count_part(sample: Sample, part: Int, parts: Int, tables: [Table]) -> List<Counters> {
+  claim are_counted(result, tables, sample.parts(part, part + 1, parts))
+
   var counters = tables.map(table => Counters.new(table.size)), buckets = [u32(0); block_size]
   var cursor = sample.start_part(part, parts), block = [u32(0); block_size]
+  spec var seen: [u32] = []
   loop {
+    invariant seen + sample.unread(cursor) == sample.parts(part, part + 1, parts)
+    invariant are_counted(counters, tables, seen)
+
     size = sample.read(edit cursor, edit block)
     if size == 0 { return counters }
     for i, table in tables {
+      invariant counters.size == tables.size
+      invariant every k, other in tables {
+        counters[k].holds(other.method, if k < i { seen + block[..size] } else { seen }, other.size)
+      }
+
       find_buckets(table.method, block[..size], table.size, edit buckets[..size])
+      proof model.buckets_give_the_loads(table.method, block[..size], table.size, buckets[..size])
       counters[i].count(buckets[..size])
     }
+
+    spec seen = seen + block[..size]
   }
 }
 
