@@ -1,6 +1,8 @@
 // Counts into a table that's too large for the cache, without ever holding it. The groups are taken
 // in the order of their first buckets, so only a ring of about one group's buckets is open at a
 // time.
+part proofs/sweep_runs
+
 import parallel
 import cpu/simd512
 import ./counters { Counters, page_size }
@@ -52,8 +54,15 @@ pub fn count(
 }
 
 fn runs_in_order(method: Method, buckets: BucketCount) -> List<Run> {
+  spec layout = Layout { method, buckets }
+  require method is not :mask, buckets >= group_width
+  claim is_in_order(result), layout.all_fit(result), layout.takes_each_once(result, group_count)
+
   var runs = List<Run>()
   for group in 0..group_count {
+    invariant layout.all_fit(runs), layout.takes_each_once(runs, group)
+
+    spec earlier = runs
     first = Int(method.bucket(u32(group * group_width), buckets))
     if method is :modulo {
       runs.push(Run { group, first, size: group_width })
@@ -64,9 +73,13 @@ fn runs_in_order(method: Method, buckets: BucketCount) -> List<Run> {
       last = Int(method.bucket(u32((group + 1) * group_width - 1), buckets))
       runs.push(Run { group, first, size: last - first + 1 })
     }
+
+    proof one_more_group(layout, earlier, runs, group)
   }
 
+  spec unsorted = runs
   runs.sort_by_int(run => run.first)
+  proof order_is_ignored(layout, unsorted, runs)
   runs
 }
 
@@ -120,19 +133,29 @@ simd fn find_places(
   hashes: [u32],
   edit places: [u32],
 ) {
+  spec layout = Layout { method, buckets }
   require places.size == hashes.size
+  claim layout.has_placed(run, ring_size, hashes, places)
 
   simd512.enable()
   first_place = u32(run.first.floor_mod(ring_size))
   if method is :multiply_shift and u32.of(buckets) is some(narrow_count) {
     shift = first_place -% u32(run.first)
     for i, hash in hashes {
+      invariant layout.has_placed(run, ring_size, hashes[..i], places)
+
+      proof spot_is_placed(layout, run, hash, ring_size)
       places[i] = wrap_once(Method.multiply_shift.bucket(hash, narrow_count) +% shift, ring_size)
     }
   } else {
     // Neighboring hashes have neighboring buckets, as they do by either method for 2^32 buckets.
     shift = first_place -% u32(run.group * group_width)
-    for i, hash in hashes { places[i] = wrap_once(hash +% shift, ring_size) }
+    for i, hash in hashes {
+      invariant layout.has_placed(run, ring_size, hashes[..i], places)
+
+      proof spot_is_placed(layout, run, hash, ring_size)
+      places[i] = wrap_once(hash +% shift, ring_size)
+    }
   }
 }
 
