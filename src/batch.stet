@@ -16,6 +16,7 @@ fn reduce_one_by_one(method: Method, hashes: [u32], count: BucketCount, edit buc
 pub fn reduce_by_eights(method: Method, hashes: [u32], count: BucketCount, edit buckets: [u32]) {
   require buckets.size == hashes.size
   claim same as reduce_one_by_one
+  claim every i in 0..hashes.size { buckets[i] == method.bucket(hashes[i], count) }
   claim every bucket in buckets { bucket < count }
 
   if u32.of(count) is some(narrow_count) {

@@ -1,10 +1,12 @@
 // How evenly a method fills the buckets. A bucket's load is the number of hashes that land in it.
 // This is the plain count, which says what the quicker ways in survey.stet have to report.
+part proofs/spread
+
 import sorted/numbers
 import ./batch
-import ./model { Tally, tally }
+import ./model { Tally, even_tally, load, loads, occurrences, tally }
 import ./reduce { BucketCount, Method }
-import ./samples { Sample, block_size }
+import ./samples { Cursor, Sample, block_size }
 
 // `deviation` is the standard deviation of the loads, over all the buckets.
 pub data Spread { min_load: Int, max_load: Int, empty_buckets: Int, deviation: F64 }
@@ -25,17 +27,6 @@ pub spec fn Spread.shows(self, tally: Tally, count: Int) -> Bool {
     and @max_load == tally.max_load
 }
 
-pub proof fn tally_gives_the_spread(spread: Spread, loads: [Int]) {
-  require loads.size >= 1, spread.shows(tally(loads), loads.size)
-  require every load in loads { 0 <= load <= Int.max_value() }
-  claim spread.describes(loads)
-
-  model.tally_has_the_extremes(loads)
-  prove loads.count(load => load == 0) + loads.count(load => load != 0) == loads.size
-  count_range(loads, load => load == 0)
-  unfold spread.describes(loads)
-}
-
 pub fn mean_load(sample: Sample, count: BucketCount) -> F64 { F64(sample.size()) / F64(count) }
 
 // The deviation to expect if each hash chose its bucket at random.
@@ -44,54 +35,97 @@ pub fn random_deviation(sample: Sample, count: BucketCount) -> F64 {
 }
 
 pub fn measure(method: Method, sample: Sample, count: BucketCount) -> Spread {
+  spec all = loads(method, sample.hashes(), count)
+  claim result.describes(all)
+
   var summary = Summary { mean: mean_load(sample, count) }
 
   // Counters take 8 bytes for each bucket, and sorting takes 4 for each hash. Use the smaller.
   if count <= sample.size() / 2 {
-    each_counted_load(method, sample, count, load => summary.add(load))
+    summary.add_counted(count_loads(method, sample, count))
   } else {
-    each_sorted_load(method, sample, count, load => summary.add(load))
+    summary.add_sorted(sorted_buckets(method, sample, count), proof_only(all))
   }
 
-  summary.finish(count)
-}
-
-// Visits the load of each bucket that isn't empty, by keeping a counter for every bucket.
-fn each_counted_load(method: Method, sample: Sample, count: BucketCount, visit: fn(Int)) {
-  var loads = List.filled(count, 0)
-  each_reduced_block(method, sample, count, buckets => {
-    for bucket in buckets { loads[bucket] += 1 }
-  })
-
-  for load in loads {
-    if load > 0 { visit(load) }
+  spread = summary.finish(count)
+  proof {
+    samples.has_its_size(sample)
+    tally_gives_the_spread(spread, all)
   }
+
+  spread
 }
 
-// Visits the same loads, by sorting the hashes' buckets and measuring each run of equal ones.
-fn each_sorted_load(method: Method, sample: Sample, count: BucketCount, visit: fn(Int)) {
-  var buckets = List<u32>()
-  buckets.reserve(sample.size())
-  each_reduced_block(method, sample, count, block => buckets.extend(block))
-  numbers.sort_u32s(edit buckets)
+fn count_loads(method: Method, sample: Sample, count: BucketCount) -> List<Int> {
+  claim result == loads(method, sample.hashes(), count)
 
-  var run_start = 0
-  for end in 1..=buckets.size {
-    if end == buckets.size or buckets[end] != buckets[run_start] {
-      visit(end - run_start)
-      run_start = end
+  var counted = List.filled(count, 0), cursor = sample.start_part(0, 1)
+  var buckets = [u32(0); block_size]
+  proof samples.parts_make_the_whole(sample, 0, 1)
+  loop {
+    invariant counted.size == count
+    invariant every bucket in 0..count {
+      counted[bucket] + load(method, sample.unread(cursor), count, bucket)
+        == load(method, sample.hashes(), count, bucket)
+    }
+
+    size = reduce_next(method, sample, count, edit cursor, edit buckets)
+    if size == 0 { return counted }
+    spec before = counted
+    for i, bucket in buckets[..size] {
+      invariant counted.size == count
+      invariant every each in 0..count {
+        counted[each] == before[each] + occurrences(buckets[..i], each)
+      }
+
+      counted[bucket] += 1
     }
   }
 }
 
-fn each_reduced_block(method: Method, sample: Sample, count: BucketCount, visit: fn([u32])) {
-  var cursor = sample.start_part(0, 1), block = [u32(0); block_size], buckets = [u32(0); block_size]
+// Each hash's bucket, in order.
+fn sorted_buckets(method: Method, sample: Sample, count: BucketCount) -> List<u32> {
+  claim are_sorted_buckets(result, loads(method, sample.hashes(), count))
+
+  var all = List<u32>(), cursor = sample.start_part(0, 1), buckets = [u32(0); block_size]
+  all.reserve(sample.size())
+  proof samples.parts_make_the_whole(sample, 0, 1)
   loop {
-    size = sample.read(edit cursor, edit block)
-    if size == 0 { return }
-    batch.reduce_by_eights(method, block[..size], count, edit buckets[..size])
-    visit(buckets[..size])
+    invariant every bucket in all { bucket < count }
+    invariant every bucket in 0..count {
+      occurrences(all, bucket) + load(method, sample.unread(cursor), count, bucket)
+        == load(method, sample.hashes(), count, bucket)
+    }
+
+    size = reduce_next(method, sample, count, edit cursor, edit buckets)
+    if size == 0 { break }
+    all.extend(buckets[..size])
   }
+
+  numbers.sort_u32s(edit all)
+  all
+}
+
+// Puts the next hashes' buckets at the start of `buckets`, and returns how many.
+fn reduce_next(
+  method: Method,
+  sample: Sample,
+  count: BucketCount,
+  edit cursor: Cursor,
+  edit buckets: [u32; block_size],
+) -> Size {
+  claim result <= block_size and every bucket in buckets[..result] { bucket < count }
+  claim result > 0 or sample.unread(cursor) == []
+  claim every bucket in 0..count {
+    load(method, sample.unread(old cursor), count, bucket)
+      == occurrences(buckets[..result], bucket) + load(method, sample.unread(cursor), count, bucket)
+  }
+
+  var block = [u32(0); block_size]
+  size = sample.read(edit cursor, edit block)
+  batch.reduce_by_eights(method, block[..size], count, edit buckets[..size])
+  proof model.buckets_give_the_loads(method, block[..size], count, buckets[..size])
+  size
 }
 
 // Running totals over the buckets that aren't empty.
@@ -101,6 +135,43 @@ type Summary {
   min_load: Int = Int.max_value(),
   max_load: Int = 0,
   squared_error: F64 = 0.0,
+}
+
+spec fn Summary.agrees_with(self, tally: Tally) -> Bool {
+  @used_buckets == tally.used_buckets
+    and @min_load == tally.min_load
+    and @max_load == tally.max_load
+}
+
+fn Summary.add_counted(edit self, all: [Int]) {
+  proved require @agrees_with(Tally {}), every each in all { each >= 0 }
+  claim @agrees_with(tally(all))
+
+  for i, each in all {
+    invariant @agrees_with(tally(all[..i]))
+
+    if each > 0 { @add(each) }
+  }
+}
+
+// A bucket's load is the length of its run.
+fn Summary.add_sorted(edit self, buckets: [u32], all: ProofOnly<List<Int>>) {
+  proved require @agrees_with(Tally {}), are_sorted_buckets(buckets, all)
+  claim @agrees_with(tally(all))
+
+  proof run_is_a_load(buckets, all, 0, 0)
+  var run_start = 0
+  for at, bucket in buckets {
+    invariant 0 <= run_start <= at, at < buckets.size or run_start == at
+    invariant is_run(buckets, run_start, at),
+      @agrees_with(tally(all[..bucket_at(buckets, all, run_start)]))
+
+    if at + 1 == buckets.size or buckets[at + 1] != bucket {
+      proof run_is_a_load(buckets, all, run_start, at + 1)
+      @add(at + 1 - run_start)
+      run_start = at + 1
+    }
+  }
 }
 
 fn Summary.add(edit self, load: Int) {
