@@ -2,16 +2,23 @@
 // each of the larger's buckets within one of the smaller's. So only the larger has to be counted.
 import ./reduce { BucketCount }
 
-// Each of the counts divides `size`.
 pub data Family { size: BucketCount, counts: List<BucketCount> }
+
+pub spec fn Family.is_sound(self) -> Bool {
+  every count in @counts { @size % count == 0 }
+}
 
 // A table that's been enlarged to serve more counts should still be quick to count in.
 const max_common_multiple = 1 << 16
 
 // Returns the largest family first.
 pub fn of_counts(counts: [BucketCount]) -> List<Family> {
+  claim every family in result { family.is_sound() }
+
   var families = List<Family>()
   for count in reverse Set.of(counts).keys().sorted() {
+    invariant every family in families { family.is_sound() }
+
     if families.find_where(family => family.size % count == 0) is some(index) {
       families[index].counts.push(count)
     } else if families.find_where(family => can_enlarge(family.size, count)) is some(index) {
@@ -29,7 +36,22 @@ fn can_enlarge(size: BucketCount, count: BucketCount) -> Bool {
   size <= max_common_multiple and least_common_multiple(size, count) <= max_common_multiple
 }
 
-fn least_common_multiple(a: Int, b: Int) -> Int { a / a.gcd(b) * b }
+fn least_common_multiple(a: BucketCount, b: BucketCount) -> Int {
+  claim result % b == 0
+  claim every divisor: BucketCount {
+    if a % divisor == 0 { result % divisor == 0 }
+  }
+
+  multiple = a / a.gcd(b) * b
+  prove multiple == a * (b / a.gcd(b))
+  prove every divisor: BucketCount {
+    if a % divisor == 0 { multiple % divisor == 0 }
+  } by {
+    division_is_unique(multiple, divisor, a / divisor * (b / a.gcd(b)), 0)
+  }
+
+  multiple
+}
 
 test "counts share a table if one divides another, or they have a small common multiple" {
   expect of_counts([12, 1000, 1024, 1_000_003, 1 << 20, 12]) == [

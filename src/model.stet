@@ -33,6 +33,11 @@ pub proof fn loads_add_up(method: Method, hashes: [u32], count: BucketCount) {
   }
 }
 
+pub proof fn order_is_ignored(method: Method, a: [u32], b: [u32], count: BucketCount) {
+  require is_permutation(a, b)
+  claim loads(method, a, count) == loads(method, b, count)
+}
+
 pub spec fn occurrences(buckets: [u32], bucket: Int) -> Int {
   buckets.count(each => each == bucket)
 }

@@ -4,6 +4,7 @@ import parallel
 import ./counters { Counters, page_size }
 import ./families { Family }
 import ./groups { Groups }
+import ./model { loads, tally }
 import ./progression { Progression }
 import ./reduce { BucketCount, Method }
 import ./report
@@ -16,16 +17,52 @@ import ./totals { Totals }
 // A mask is only compared where it's proved to agree with modulo, so it needs no count of its own.
 const counted_methods: [Method; 2] = [:modulo, :multiply_shift]
 
-pub type Survey { spreads: Map<(Method, Int), Spread> }
+type Spreads = Map<(Method, BucketCount), Spread>
+
+pub type Survey { spreads: Spreads, pub readonly hashes: ProofOnly<List<u32>> }
+  claim are_right(@spreads, @hashes)
+
+spec fn are_right(spreads: Spreads, hashes: [u32]) -> Bool {
+  every key, spread in spreads { spread.describes(loads(key.0, hashes, key.1)) }
+}
 
 pub fn Survey.get(self, method: Method, count: BucketCount) -> Spread {
   require method is not :mask or count.is_power_of_two()
+  claim result.describes(loads(method, @hashes, count))
+
+  prove if method is :mask {
+    loads(:mask, @hashes, count) == loads(:modulo, @hashes, count)
+  }
 
   counted = if method is :mask { Method.modulo } else { method }
   @spreads.get((counted, count)) else panic("every count was surveyed")
 }
 
-type Found = Map<(Method, Int), Totals>
+// The totals that have been found so far. Each is exact, and so counts every hash once.
+type Found { totals: Map<(Method, BucketCount), Totals> = Map(), hashes: ProofOnly<List<u32>> }
+  claim every key, totals in @totals {
+    totals.tally() == tally(loads(key.0, @hashes, key.1)) and totals.hashes == @hashes.size
+  }
+
+// The hashes may have been counted in another order.
+fn Found.add(
+  edit self,
+  method: Method,
+  count: BucketCount,
+  totals: Totals,
+  counted: ProofOnly<List<u32>>,
+) {
+  proved require is_permutation(counted, @hashes),
+    totals.tally() == tally(loads(method, counted, count))
+  claim @hashes == old @hashes
+
+  proof {
+    model.order_is_ignored(method, counted, @hashes, count)
+    model.loads_add_up(method, @hashes, count)
+  }
+
+  @totals[(method, count)] = totals
+}
 
 // Each worker has tables of its own, so more of them would cost memory and gain little.
 const max_workers = 8
@@ -47,11 +84,15 @@ const max_grouped_hashes_per_bucket = 4
 
 pub fn run(sample: Sample, counts: [BucketCount], cores: Int) -> Survey {
   require cores >= 1
+  claim result.hashes == sample.hashes()
+  claim every count in counts { result.has(count) }
 
-  var found = Found()
+  var found = Found { hashes: proof_only(sample.hashes()) }
   if sample is :sequence(size, step) and Progression.of_sequence(size, step) is some(terms) {
     for count in counts {
-      for method in counted_methods { found[(method, count)] = terms.totals(method, count) }
+      for method in counted_methods {
+        found.add(method, count, terms.totals(method, count), proof_only(terms.hashes()))
+      }
     }
   } else {
     workers = min(min(cores, max_workers), sample.size().ceil_div(min_hashes_per_worker))
@@ -61,7 +102,9 @@ pub fn run(sample: Sample, counts: [BucketCount], cores: Int) -> Survey {
       and largest > max_cached_buckets
       and sample.size() <= max_grouped_hashes_per_bucket * largest
     if is_worth_grouping {
-      count_all(:grouped(Groups.of(sample, workers)), dense, workers, edit found)
+      grouped = Groups.of(sample, workers)
+      proof groups.piles_hold_the_hashes(grouped)
+      count_all(:grouped(grouped), dense, workers, edit found)
     } else {
       count_all(sample, dense, workers, edit found)
     }
@@ -70,9 +113,20 @@ pub fn run(sample: Sample, counts: [BucketCount], cores: Int) -> Survey {
   settle(sample, counts, found)
 }
 
+// Whether `get` has an answer for this count.
+pub spec fn Survey.has(self, count: BucketCount) -> Bool {
+  @spreads.has((:modulo, count)) and @spreads.has((:multiply_shift, count))
+}
+
 data Job { method: Method, family: Family }
 
+spec fn Job.is_sound(self) -> Bool { @method is not :mask and @family.is_sound() }
+
 fn with_each_method(all: [Family]) -> List<Job> {
+  claim if every family in all { family.is_sound() } {
+    every job in result { job.is_sound() }
+  }
+
   all.flat_map(family => counted_methods.map(method => Job { method, family }))
 }
 
@@ -80,22 +134,27 @@ fn with_each_method(all: [Family]) -> List<Job> {
 // family that divides it. All other families' tables are counted directly.
 fn count_all(sample: Sample, counts: [BucketCount], workers: Int, edit found: Found) {
   require workers >= 1
+  proved require is_permutation(sample.hashes(), found.hashes)
+  claim found.hashes == old found.hashes
 
   :grouped(hashes) = sample else {
     stream(sample, with_each_method(families.of_counts(counts)), workers, edit found)
     return
   }
 
+  proof groups.piles_hold_the_hashes(hashes)
   var small = families.of_counts(counts.filter(count => count <= max_cached_buckets))
   for count in Set.of(counts.filter(count => count > max_cached_buckets)) {
+    invariant found.hashes == old found.hashes, every family in small { family.is_sound() }
+
     // Folding a page into a table that's smaller than it would take many short steps.
     index = small.find_where(family => family.size >= page_size and count % family.size == 0)
     coarser = if index is some(i) { some(small.remove(i)) } else { none }
     for method in counted_methods {
       outcome = sweep.count(hashes, method, count, coarser?.size, workers)
-      found[(method, count)] = outcome.totals
+      found.add(method, count, outcome.totals, proof_only(hashes.hashes()))
       if coarser is some(family) and outcome.coarser is some(table) {
-        record(Job { method, family: copy family }, table, edit found)
+        record(Job { method, family: copy family }, table, proof_only(hashes.hashes()), edit found)
       }
     }
   }
@@ -105,6 +164,8 @@ fn count_all(sample: Sample, counts: [BucketCount], workers: Int, edit found: Fo
 
 fn stream(sample: Sample, jobs: [Job], workers: Int, edit found: Found) {
   require workers >= 1
+  proved require is_permutation(sample.hashes(), found.hashes), every job in jobs { job.is_sound() }
+  claim found.hashes == old found.hashes
 
   var start = 0
   while start < jobs.size {
@@ -116,7 +177,7 @@ fn stream(sample: Sample, jobs: [Job], workers: Int, edit found: Found) {
 
     tables = jobs[start..end].map(job => Table { method: job.method, size: job.family.size })
     for i, counters in streaming.count(sample, tables, workers) {
-      record(jobs[start + i], counters, edit found)
+      record(jobs[start + i], counters, proof_only(sample.hashes()), edit found)
     }
 
     start = end
@@ -124,32 +185,78 @@ fn stream(sample: Sample, jobs: [Job], workers: Int, edit found: Found) {
 }
 
 // Finds each count's totals from its family's table.
-fn record(job: Job, counters: Counters, edit found: Found) {
-  all_totals = parallel.map(job.family.counts, count => {
-    if count == counters.size() { return counters.totals() }
-    var coarser = Counters.new(count)
-    coarser.fold_in_table(job.method, counters)
-    coarser.totals()
-  })
+fn record(job: Job, counters: Counters, counted: ProofOnly<List<u32>>, edit found: Found) {
+  proved require is_permutation(counted, found.hashes), job.is_sound()
+  proved require counters.holds(job.method, counted, job.family.size)
+  claim found.hashes == old found.hashes
 
-  for i, count in job.family.counts { found[(job.method, count)] = all_totals[i] }
+  all_totals =
+    parallel.map(job.family.counts, count => folded_totals(job.method, counters, count, counted))
+  for i, count in job.family.counts { found.add(job.method, count, all_totals[i], counted) }
+}
+
+fn folded_totals(
+  method: Method,
+  finer: Counters,
+  count: BucketCount,
+  counted: ProofOnly<List<u32>>,
+) -> Totals {
+  proved require method is not :mask,
+    1 <= finer.size() <= reduce.hash_space,
+    finer.size() % count == 0
+  proved require finer.holds(method, counted, finer.size())
+  claim result.tally() == tally(loads(method, counted, count))
+
+  prove finer.loads() == loads(method, counted, finer.size())
+  if count == finer.size() { return finer.totals() }
+  var coarser = Counters.new(count)
+  spec empty = coarser
+  coarser.fold_in_table(method, finer)
+  proof counters.folding_adds_the_hashes(
+    coarser,
+    empty,
+    finer,
+    method,
+    [],
+    counted,
+    count,
+    finer.size(),
+  )
+  prove coarser.loads() == loads(method, counted, count)
+  coarser.totals()
 }
 
 // Turns totals into spreads, and leaves the rest to the plain count.
 fn settle(sample: Sample, counts: [BucketCount], found: Found) -> Survey {
-  var spreads = Map<(Method, Int), Spread>()
+  proved require found.hashes == sample.hashes()
+  claim result.hashes == sample.hashes(), every count in counts { result.has(count) }
+
+  var spreads = Spreads()
   for count in Set.of(counts) {
+    invariant are_right(spreads, sample.hashes())
+
     for method in counted_methods {
-      spreads[(method, count)] = if found.get((method, count)) is some(totals)
-          and not is_in_doubt(totals, count) {
-        totals.spread(count)
-      } else {
-        spread.measure(method, sample, count)
-      }
+      invariant are_right(spreads, sample.hashes())
+
+      spreads[(method, count)] = found.spread(sample, method, count)
     }
   }
 
-  Survey { spreads }
+  Survey { spreads, hashes: proof_only(sample.hashes()) }
+}
+
+fn Found.spread(self, sample: Sample, method: Method, count: BucketCount) -> Spread {
+  spec all = loads(method, sample.hashes(), count)
+  proved require @hashes == sample.hashes()
+  claim result.describes(all)
+
+  if @totals.get((method, count)) is some(totals) and not is_in_doubt(totals, count) {
+    exact = totals.spread(count)
+    proof spread.tally_gives_the_spread(exact, all)
+    return exact
+  }
+
+  spread.measure(method, sample, count)
 }
 
 // The plain count adds up floats, so its deviation is a little off the exact one. This says whether
