@@ -1,7 +1,10 @@
 // Parses lines of hashes, many at a time. Vector code takes the lines that are a bare hash of up to
 // ten characters, and leaves all others to `parse_hash`, which alone can refuse one.
+part proofs/hash_words
+
 import masks
 import cpu/simd512
+import ./format { hash_in }
 
 // Its number counts from 1, at the first line that the parser was given.
 pub data BadLine { number: Int }
@@ -57,9 +60,15 @@ pub fn Parser.add_line(edit self, line: [u8], edit hashes: List<u32>) {
 
 pub fn parse_hash(word: [u8]) -> u32? {
   claim never panics
+  claim result == hash_in(word)
 
-  hex_digits = word.strip_prefix("0x") else word.strip_prefix("0X")
-  number = if hex_digits is some(digits) { digits.parse_digits(16) } else { word.parse_digits(10) }
+  after_prefix = word.strip_prefix("0x") else word.strip_prefix("0X")
+  number = if after_prefix is some(digits) {
+    digits.parse_digits(16)
+  } else {
+    word.parse_digits(10)
+  }
+
   u32.of(try number)
 }
 
@@ -167,33 +176,83 @@ inline fn has_hex_prefix(head: u64) -> Bool { head & 0xdfff == 0x5830 }
 
 // The last `count` bytes, with '0' to '9' turned to 0 to 9, and zeros before them.
 inline fn last_digits(tail: u64, count: u64) -> u64 {
+  claim if 1 <= count <= 8 {
+    every k in 0..8 {
+      byte_of(result, k) == if k + count >= 8 { byte_of(tail, k) ^ 0x30 } else { 0 }
+    }
+  }
+
   (tail ^ (each_byte * 0x30)) & (u64.max_value() <<% Int((64 -% (count <<% 3)) & 63))
 }
 
 // The top bit of each byte that's above 9. One above 0x89 may also set its neighbor's.
-inline fn above_nine(digits: u64) -> u64 { (digits | (digits +% each_byte * 0x76)) & top_bits }
+inline fn above_nine(digits: u64) -> u64 {
+  claim (result == 0) == are_below(digits, 10)
+
+  (digits | (digits +% each_byte * 0x76)) & top_bits
+}
 
 inline fn decimal_value(head: u64, tail: u64) -> u64 {
+  claim result > u32.max_value() or is_decimal(head, tail, result)
+
   length = head >> 16
   digits = last_digits(tail, min(length, 8))
   first_two = (head ^ 0x3030) & 0xffff
   leading = if length == 10 { first_two } else if length == 9 { (first_two & 0xff) << 8 } else { 0 }
 
-  pairs = (digits *% 10 +% (digits >> 8)) & 0x00ff_00ff_00ff_00ff
-  fours = (pairs * 100 + (pairs >> 16)) & 0x0000_ffff_0000_ffff
-  value = ((leading & 0xff) * 10 + (leading >> 8)) * 100_000_000
-    + (fours & 0xffff) * 10_000
-    + (fours >> 32)
+  value = ((leading & 0xff) * 10 + (leading >> 8)) * 100_000_000 + join_decimal(digits)
   if (length -% 1 < 10) & (above_nine(digits) | above_nine(leading) == 0) {
+    proof {
+      prove are_below(digits, 10) and are_below(leading, 10)
+      prove every back in 0..8 {
+        digit_from_end(head, tail, length, back) == byte_of(digits, 7 - back)
+      } by {
+        is_a_digit(byte_of(tail, 7 - back))
+      }
+
+      is_a_digit(byte_of(head, 0))
+      is_a_digit(byte_of(head, 1))
+      prove byte_of(first_two, 0) == byte_of(head, 0) ^ 0x30
+        and byte_of(first_two, 1) == byte_of(head, 1) ^ 0x30
+      prove leading >> 8 == byte_of(leading, 1) and leading & 0xff == byte_of(leading, 0)
+      prove digit_from_end(head, tail, length, 8) == byte_of(leading, 1)
+      prove digit_from_end(head, tail, length, 9) == byte_of(leading, 0)
+      prove value == value_from(head, tail, length, 10, 0) by {
+        unfold value_from(head, tail, length, 10, 0) 11
+      }
+    }
+
     value
   } else {
     unreadable
   }
 }
 
+inline fn join_decimal(digits: u64) -> u64 {
+  claim if are_below(digits, 10) { result == joined(digits, 10) }
+
+  pairs = (digits *% 10 +% (digits >> 8)) & 0x00ff_00ff_00ff_00ff
+  fours = (pairs * 100 + (pairs >> 16)) & 0x0000_ffff_0000_ffff
+  (fours & 0xffff) * 10_000 + (fours >> 32)
+}
+
 inline fn hex_value(head: u64, tail: u64) -> u64 {
+  claim result > u32.max_value() or is_hexadecimal(head, tail, result)
+
   count = (head >> 16) -% 2
-  digits = last_digits(tail, count)
+  (nibbles, wrong) = hex_digits(last_digits(tail, count))
+  value = join_hex(nibbles)
+  if has_hex_prefix(head) & (count -% 1 < 8) & (wrong == 0) { value } else { unreadable }
+}
+
+// Returns each byte's value as a digit, and a word that's 0 if they all have one.
+inline fn hex_digits(digits: u64) -> (u64, u64) {
+  claim if result.1 == 0 {
+    every k in 0..8 {
+      byte_of(result.0, k) < 16 and byte_of(result.0, k) == digit_of(byte_of(digits, k) ^ 0x30)
+    }
+  }
+
   not_digits = above_nine(digits)
 
   // 'a' to 'f' and 'A' to 'F' are 1 to 6 here.
@@ -201,9 +260,25 @@ inline fn hex_value(head: u64, tail: u64) -> u64 {
   is_letter = (letters +% each_byte * 0x7f) & ~(letters +% each_byte * 0x79)
   wrong = (digits & top_bits) | (not_digits & ~is_letter)
 
-  nibbles = (digits & (each_byte * 0x0f)) +% (not_digits >> 4) +% (not_digits >> 7)
+  ((digits & (each_byte * 0x0f)) +% (not_digits >> 4) +% (not_digits >> 7), wrong)
+}
+
+inline fn join_hex(nibbles: u64) -> u64 {
+  claim if are_below(nibbles, 16) { result == joined(nibbles, 16) }
+
   pairs = ((nibbles <<% 4) | (nibbles >> 8)) & 0x00ff_00ff_00ff_00ff
   fours = ((pairs <<% 8) | (pairs >> 16)) & 0x0000_ffff_0000_ffff
   value = ((fours <<% 16) | (fours >> 32)) & 0xffff_ffff
-  if has_hex_prefix(head) & (count -% 1 < 8) & (wrong == 0) { value } else { unreadable }
+  proof if are_below(nibbles, 16) {
+    prove every k in 0..4 {
+      byte_of(pairs, 2 * k) == byte_of(nibbles, 2 * k) * 16 + byte_of(nibbles, 2 * k + 1)
+    }
+
+    prove every k in 0..4 { byte_of(value, 3 - k) == byte_of(pairs, 2 * k) }
+    prove value
+      == ((byte_of(value, 3) * 256 + byte_of(value, 2)) * 256 + byte_of(value, 1)) * 256
+        + byte_of(value, 0)
+  }
+
+  value
 }
