@@ -79,3 +79,12 @@ pub proof fn one_more_line(text: [u8], start: Int, end: Int) {
 
   unfold read_text(text[start..])
 }
+
+// Where the last line feed ends, or 0 if there's none.
+pub spec fn end_of_whole_lines(text: [u8]) -> Int {
+  claim 0 <= result <= text.size, result == 0 or text[result - 1] == '\n'
+  claim every at in result..text.size { text[at] != '\n' }
+
+  if text.size == 0 or text[text.size - 1] == '\n' { return text.size }
+  end_of_whole_lines(text[..text.size - 1])
+}

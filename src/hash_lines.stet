@@ -1,10 +1,10 @@
 // Parses lines of hashes, many at a time. Vector code takes the lines that are a bare hash of up to
 // ten characters, and leaves all others to `parse_hash`, which alone can refuse one.
-part proofs/hash_words
+part proofs/hash_words, proofs/line_ends
 
 import masks
 import cpu/simd512
-import ./format { hash_in }
+import ./format { Reading, end_of_whole_lines, hash_in, is_line, read_line, read_text }
 
 // Its number counts from 1, at the first line that the parser was given.
 pub data BadLine { number: Int }
@@ -32,18 +32,32 @@ pub fn Parser.new() -> Parser {
   }
 }
 
+// What has been read so far, if these are the hashes that were added.
+pub spec fn Parser.reading(self, hashes: [u32]) -> Reading { Reading { hashes, lines: @lines } }
+
 // Adds the hashes from all of `text`'s whole lines, and returns where the last of those ends.
 pub fn Parser.add_lines(edit self, text: [u8], edit hashes: List<u32>) -> Size {
+  spec whole = end_of_whole_lines(text)
+  spec expected = (old self).reading(old hashes).then(read_text(text[..whole]))
+  claim if succeeds { result == whole and @reading(hashes) == expected }
+  claim if fails line { expected.is_refused and line.number == expected.lines }
+
   var at: Size = 0
   loop {
+    invariant at <= whole, @reading(hashes).then(read_text(text[at..whole])) == expected
+
     rest = text[at..]
     count = find_line_ends(rest.first_items(window), edit @ends)
     if count > 0 {
+      proof window_has_lines(text, at, @ends[..count])
+      proof format.reading_splits(text[at..whole], Int(@ends[count - 1]) + 1)
       @add_window(text, at, count, edit hashes)
       at += Int(@ends[count - 1]) + 1
     } else {
       // This line is longer than a window, or it's among the last few bytes.
+      proof unfold read_text(text[at..at])
       end = rest.find('\n') else return at
+      proof format.one_more_line(text[..whole], at, at + end)
       @add_line(rest[..end], edit hashes)
       at += end + 1
     }
@@ -51,6 +65,10 @@ pub fn Parser.add_lines(edit self, text: [u8], edit hashes: List<u32>) -> Size {
 }
 
 pub fn Parser.add_line(edit self, line: [u8], edit hashes: List<u32>) {
+  spec expected = (old self).reading(old hashes).then(read_line(line))
+  claim if succeeds { @reading(hashes) == expected }
+  claim if fails bad { expected.is_refused and bad.number == expected.lines }
+
   @lines += 1
   word = line.trim()
   if not word.is_empty() {
@@ -73,9 +91,27 @@ pub fn parse_hash(word: [u8]) -> u32? {
 }
 
 fn Parser.add_window(edit self, text: [u8], at: Size, count: Size, edit hashes: List<u32>) {
+  spec ends = (old @ends)[..count]
+  spec expected =
+    (old self).reading(old hashes).then(read_text(text[at..at + line_start(ends, count)]))
+  proved require at <= text.size,
+    1 <= count <= @ends.size,
+    are_line_ends(text[at..], @ends[..count])
+  claim @ends == old @ends
+  claim if succeeds { @reading(hashes) == expected }
+  claim if fails line { expected.is_refused and line.number == expected.lines }
+
+  proof window_has_lines(text, at, ends)
   gather(text, at, @ends[..count], edit @heads[..count], edit @tails[..count])
   is_hex = has_hex_prefix(@heads[count / 2])
   if convert(is_hex, @heads[..count], @tails[..count], edit @values[..count]) {
+    prove every i in 0..count {
+      read_line(line_at(text[at..], ends, i)) == Reading { hashes: [@values[i]], lines: 1 }
+    } by {
+      quick_value_is_right(line_at(text[at..], ends, i), @heads[i], @tails[i], @values[i])
+    }
+
+    proof every_line_is_a_hash(text[at..], ends, @values[..count], 0)
     hashes.extend(@values[..count])
     @lines += count
     return
@@ -83,8 +119,13 @@ fn Parser.add_window(edit self, text: [u8], at: Size, count: Size, edit hashes: 
 
   var start = at
   for i in 0..count {
+    invariant start == at + line_start(ends, i)
+    invariant @reading(hashes).then(read_from(text[at..], ends, i)) == expected
+
     end = at + @ends[i]
+    proof next_line(text[at..], ends, i)
     if u32.of(value_of_line(has_hex_prefix(@heads[i]), @heads[i], @tails[i])) is some(hash) {
+      proof quick_value_is_right(line_at(text[at..], ends, i), @heads[i], @tails[i], hash)
       hashes.push(hash)
       @lines += 1
     } else {
@@ -98,19 +139,27 @@ fn Parser.add_window(edit self, text: [u8], at: Size, count: Size, edit hashes: 
 // Finds the line feeds in whole blocks of 64 bytes, and returns how many there are.
 simd fn find_line_ends(text: [u8], edit ends: [u32]) -> Size {
   require text.size <= window, ends.size == window + 8
+  claim result <= ends.size and are_line_ends(text, ends[..result])
 
   simd512.enable()
   var count: Size = 0
   for index in 0..text.size / 64 {
+    invariant count <= index * 64, has_found(text, ends[..count], index * 64)
+
     block = text[index * 64..][..64]
     var feeds = masks.bitmask_x64(k => block[k] == '\n'), next = count
     count += feeds.count_ones()
 
     // Storing eight whether or not there are that many avoids a branch that's hard to predict.
     while next < count {
-      edit slots = ends[next..][..8]
+      invariant is_scanning(text, ends, min(next, count), count, index * 64, feeds)
+
       for k in 0..8 {
-        slots[k] = u32(index * 64 + masks.first_set_bit(feeds))
+        invariant is_scanning(text, ends, min(next + k, count), count, index * 64, feeds)
+
+        spec (before, found) = (ends, min(next + k, count))
+        ends[next + k] = u32(index * 64 + masks.first_set_bit(feeds))
+        proof one_more_end(text, before, ends, found, count, index * 64, feeds)
         feeds = masks.clear_first_set_bit(feeds)
       }
 
@@ -124,14 +173,27 @@ simd fn find_line_ends(text: [u8], edit ends: [u32]) -> Size {
 // A line that's too near the text's edge for these loads gets a length of 0, like a blank one.
 fn gather(text: [u8], at: Size, ends: [u32], edit heads: [u64], edit tails: [u64]) {
   require heads.size == ends.size, tails.size == ends.size
+  claim if at <= text.size and are_line_ends(text[at..], ends) {
+    every i in 0..ends.size {
+      is_gathered(line_at(text[at..], ends, i), heads[i], tails[i])
+    }
+  }
 
   var start = at
   for i, offset in ends {
+    invariant start == at + line_start(ends, i)
+    invariant if at <= text.size and are_line_ends(text[at..], ends) {
+      every k in 0..i {
+        is_gathered(line_at(text[at..], ends, k), heads[k], tails[k])
+      }
+    }
+
     feed = at + offset
     if feed >= 9 and start < feed and feed < text.size {
       end = feed - Int(text[feed - 1] == '\r')
       heads[i] = u64(text.load_le16(start)) | (u64.wrap(end - start) <<% 16)
       tails[i] = text.load_le64(end - 8)
+      proof loads_gather_the_line(text, start, end, feed, heads[i], tails[i])
     } else {
       heads[i] = 0
     }
@@ -143,17 +205,22 @@ fn gather(text: [u8], at: Size, ends: [u32], edit heads: [u64], edit tails: [u64
 // Returns false unless every line is a bare hash of the one kind.
 simd fn convert(is_hex: Bool, heads: [u64], tails: [u64], edit values: [u32]) -> Bool {
   require heads.size == values.size, tails.size == values.size
+  claim if result { are_spelled(heads, tails, values) }
 
   simd512.enable()
   var all_bits: u64 = 0
   if is_hex {
     for i in 0..values.size {
+      invariant all_bits > u32.max_value() or are_spelled(heads, tails, values[..i])
+
       value = hex_value(heads[i], tails[i])
       values[i] = u32.wrap(value)
       all_bits |= value
     }
   } else {
     for i in 0..values.size {
+      invariant all_bits > u32.max_value() or are_spelled(heads, tails, values[..i])
+
       value = decimal_value(heads[i], tails[i])
       values[i] = u32.wrap(value)
       all_bits |= value
@@ -193,7 +260,7 @@ inline fn above_nine(digits: u64) -> u64 {
 }
 
 inline fn decimal_value(head: u64, tail: u64) -> u64 {
-  claim result > u32.max_value() or is_decimal(head, tail, result)
+  claim result > u32.max_value() or is_spelled(head, tail, result)
 
   length = head >> 16
   digits = last_digits(tail, min(length, 8))
@@ -237,12 +304,25 @@ inline fn join_decimal(digits: u64) -> u64 {
 }
 
 inline fn hex_value(head: u64, tail: u64) -> u64 {
-  claim result > u32.max_value() or is_hexadecimal(head, tail, result)
+  claim result > u32.max_value() or is_spelled(head, tail, result)
 
   count = (head >> 16) -% 2
   (nibbles, wrong) = hex_digits(last_digits(tail, count))
   value = join_hex(nibbles)
-  if has_hex_prefix(head) & (count -% 1 < 8) & (wrong == 0) { value } else { unreadable }
+  if has_hex_prefix(head) & (count -% 1 < 8) & (wrong == 0) {
+    proof {
+      prove every back in 0..8 {
+        digit_from_end(head, tail, count, back) == byte_of(nibbles, 7 - back)
+      }
+
+      eight_digits_spell(head, tail, count, nibbles)
+      prove is_hexadecimal(head, tail, value)
+    }
+
+    value
+  } else {
+    unreadable
+  }
 }
 
 // Returns each byte's value as a digit, and a word that's 0 if they all have one.

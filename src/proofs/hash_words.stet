@@ -32,6 +32,17 @@ spec fn spells(head: u64, tail: u64, count: Int, radix: Int, value: Int) -> Bool
     and value == value_from(head, tail, count, radix, 0)
 }
 
+proof fn eight_digits_spell(head: u64, tail: u64, count: Int, nibbles: u64) {
+  require count <= 8, are_below(nibbles, 16)
+  require every back in 0..8 {
+    digit_from_end(head, tail, count, back) == byte_of(nibbles, 7 - back)
+  }
+
+  claim spells(head, tail, count, 16, joined(nibbles, 16))
+
+  unfold value_from(head, tail, count, 16, 0) 11
+}
+
 spec fn is_decimal(head: u64, tail: u64, value: Int) -> Bool {
   1 <= head >> 16 <= 10 and spells(head, tail, head >> 16, 10, value)
 }
@@ -43,6 +54,16 @@ spec fn is_hexadecimal(head: u64, tail: u64, value: Int) -> Bool {
     and spells(head, tail, (head >> 16) - 2, 16, value)
 }
 
+spec fn is_spelled(head: u64, tail: u64, value: Int) -> Bool {
+  opaque
+  is_decimal(head, tail, value) or is_hexadecimal(head, tail, value)
+}
+
+spec fn are_spelled(heads: [u64], tails: [u64], values: [u32]) -> Bool {
+  values.size <= min(heads.size, tails.size)
+    and every i, value in values { is_spelled(heads[i], tails[i], value) }
+}
+
 // Whether these are the line's head and tail. A length of 0 says nothing about the line.
 spec fn is_gathered(line: [u8], head: u64, tail: u64) -> Bool {
   opaque
@@ -51,6 +72,20 @@ spec fn is_gathered(line: [u8], head: u64, tail: u64) -> Bool {
   (length == line.size or (length == line.size - 1 and line[length] == '\r'))
     and (every k in 0..min(2, length) { byte_of(head, k) == line[k] })
     and (every back in 0..min(8, length) { byte_of(tail, 7 - back) == line[length - 1 - back] })
+}
+
+proof fn loads_gather_the_line(text: [u8], start: Int, end: Int, feed: Int, head: u64, tail: u64) {
+  require 0 <= start <= end, 8 <= end <= feed < text.size, start < feed, end - start < 1 << 48
+  require end == feed or (end == feed - 1 and text[end] == '\r')
+  require head == u64(text.load_le16(start)) | (u64(end - start) <<% 16)
+  require tail == text.load_le64(end - 8)
+  claim is_gathered(text[start..feed], head, tail)
+
+  loaded_word_has_bytes(text, end - 8)
+  loads_16(text, start)
+  prove head >> 16 == end - start
+  prove byte_of(head, 0) == text[start] and byte_of(head, 1) == text[start + 1]
+  unfold is_gathered(text[start..feed], head, tail)
 }
 
 proof fn digits_have_the_value(digits: [u8], head: u64, tail: u64, radix: Int, back: Int) {
@@ -67,9 +102,8 @@ proof fn digits_have_the_value(digits: [u8], head: u64, tail: u64, radix: Int, b
 }
 
 // The vector code accepts a line only if it's a hash, and gives it its own value.
-pub proof fn quick_value_is_right(line: [u8], head: u64, tail: u64, hash: u32) {
-  require is_gathered(line, head, tail),
-    is_decimal(head, tail, hash) or is_hexadecimal(head, tail, hash)
+proof fn quick_value_is_right(line: [u8], head: u64, tail: u64, hash: u32) {
+  require is_gathered(line, head, tail), is_spelled(head, tail, hash)
   claim format.read_line(line) == format.Reading { hashes: [hash], lines: 1 }
 
   unfold is_gathered(line, head, tail)
