@@ -44,6 +44,13 @@ pub spec fn read_text(text: [u8]) -> Reading {
   read_line(text[..end]).then(read_text(text[min(end + 1, text.size)..]))
 }
 
+// A file may begin with a byte-order mark.
+pub spec fn read_file(contents: [u8]) -> Reading { read_text(contents[mark_size(contents)..]) }
+
+pub spec fn mark_size(text: [u8]) -> Int {
+  if text.size >= 3 and text[0] == 0xef and text[1] == 0xbb and text[2] == 0xbf { 3 } else { 0 }
+}
+
 // Whether a text can be cut here without cutting a line.
 pub spec fn is_between_lines(text: [u8], at: Int) -> Bool {
   at == 0 or at == text.size or (0 < at < text.size and text[at - 1] == '\n')

@@ -1,6 +1,9 @@
 // Reads sample hashes from text: one on each line, in decimal or in hexadecimal after 0x.
+part proofs/hash_file
+
 import cores
 import io
+import ./format { Reading, is_between_lines, mark_size, read_file }
 import ./groups { Grouper, Groups }
 import ./hash_lines { Parser }
 import ./samples { Hashes, Sample, block_size, share }
@@ -31,57 +34,173 @@ const pick_interval = max_listed_hashes / block_size
 // What some consecutive lines held. If one was refused, it's the last that's counted in `lines`.
 data Part { grouper: Grouper, listed: List<u32> = [], lines: Int = 0, is_refused: Bool = false }
 
+// Whether the input that was opened held these bytes all along.
+spec fn was_given(contents: [u8]) -> Bool {
+  every io.reader_or_stdin(_) returned input { io.holds(input.name, contents) }
+}
+
+// A sample has each line's hash once, and there's only a sample if no line is refused.
+spec fn is_sample_of(sample: Sample, reading: Reading) -> Bool {
+  not reading.is_refused and is_permutation(sample.hashes(), reading.hashes)
+}
+
+spec fn is_problem_with(problem: Problem, reading: Reading) -> Bool {
+  match problem {
+    :not_a_hash(line_number) => reading.is_refused and line_number == reading.lines
+    :no_hashes => not reading.is_refused and reading.hashes.size == 0
+  }
+}
+
 // Reads standard input if there's no path.
 pub fn read_hashes(path: Path?, workers: Int) -> Sample {
   require workers >= 1
+  claim never uses files except [files.read]
+  claim every contents: List<u8> {
+    if was_given(contents) {
+      (if succeeds { is_sample_of(result, read_file(contents)) })
+        and (if fails Problem(problem) { is_problem_with(problem, read_file(contents)) })
+    }
+  }
 
   input = io.reader_or_stdin(path)
-  size = input.size() else 0
-  parts = min(workers, size / min_part_bytes)
+  parts = min(workers, (input.size() else 0) / min_part_bytes)
   if parts > 1 and path is some(name) {
-    return read_in_parts(io.open(name), size, parts, max_listed_hashes)
+    return read_in_parts(io.open(name), parts, max_listed_hashes)
   }
 
   join([read_part(input, max_listed_hashes)])
 }
 
-fn read_in_parts(file: io.File, size: Size, parts: Int, max_listed: Int) -> Sample {
-  var starts: List<Size> = [0]
-  for part in 1..parts {
-    guess = share(size, part, parts)
-    var rest = file.reader(at: guess, max_bytes: size - guess)
-    _ = rest.read_until('\n')
-    starts.push(rest.position())
+fn read_in_parts(file: io.File, parts: Int, max_listed: Int) -> Sample {
+  require parts >= 1
+  claim every contents: List<u8> {
+    if io.holds(file.name, contents) {
+      (if succeeds { is_sample_of(result, read_file(contents)) })
+        and (if fails Problem(problem) { is_problem_with(problem, read_file(contents)) })
+    }
   }
 
-  starts.push(size)
-  spans = List.filled_by(parts, part => (starts[part], starts[part + 1] - starts[part]))
-  join(
-    cores.map(
-      spans,
-      ((at, max_bytes)) => read_part(file.reader(at: at, max_bytes: max_bytes), max_listed),
-    )
-  )
+  spans = cut_into_spans(file, parts)
+  all = cores.map(spans, each => read_at_span(file, each, max_listed))
+  prove all.size == spans.size
+  prove every contents: List<u8> {
+    if io.holds(file.name, contents) {
+      every i, each in spans {
+        all[i].agrees_with(read_span(contents, each.start, each.start + each.size))
+      }
+    }
+  }
+
+  prove every contents: List<u8> {
+    if io.holds(file.name, contents) { are_alike(read_parts(all), read_file(contents)) }
+  } by {
+    parts_make_the_file(contents, spans, all, contents.size)
+  }
+
+  join(all)
+}
+
+data Span { start: Size, size: Size }
+
+fn read_at_span(file: io.File, own: Span, max_listed: Int) -> Part {
+  claim every contents: List<u8> {
+    if succeeds and io.holds(file.name, contents) {
+      result.agrees_with(read_span(contents, own.start, own.start + own.size))
+    }
+  }
+
+  read_part(file.reader(at: own.start, max_bytes: own.size), max_listed)
+}
+
+// The spans are about equal, and no line is in two of them.
+fn cut_into_spans(file: io.File, parts: Int) -> List<Span> {
+  require parts >= 1
+  claim every contents: List<u8> {
+    if succeeds and io.holds(file.name, contents) { are_spans(contents, result, contents.size) }
+  }
+
+  size = file.size()
+  var spans = List<Span>(), start: Size = 0
+  for part in 1..parts {
+    invariant every contents: List<u8> {
+      if io.holds(file.name, contents) {
+        size == contents.size and are_spans(contents, spans, start)
+      }
+    }
+
+    end = end_of_line(file, share(size, part, parts), size)
+    spans.push(Span { start, size: end - start })
+    start = end
+  }
+
+  spans.push(Span { start, size: size - start })
+  spans
+}
+
+// Where the line that has this byte ends, with its line feed. If the file has grown past `size`,
+// the rest is left out.
+fn end_of_line(file: io.File, at: Size, size: Size) -> Size {
+  require at <= size
+  claim every contents: List<u8> {
+    if succeeds and io.holds(file.name, contents) and size == contents.size {
+      is_between_lines(contents, result)
+    }
+  }
+
+  var rest = file.reader(at: at, max_bytes: size - at)
+  loop {
+    invariant rest.name == file.name, rest.end == size
+    invariant every contents: List<u8> {
+      if io.holds(file.name, contents) { rest.position() <= size }
+    }
+
+    if rest.fill(1) == 0 { return rest.position() }
+    if rest.buffered().find('\n') is some(feed) { return rest.position() + feed + 1 }
+    rest.skip(rest.buffered().size)
+  }
 }
 
 fn join(take parts: List<Part>) -> Sample {
+  spec all = read_parts(old parts)
+  claim if succeeds { is_sample_of(result, all) }
+  claim if fails problem { is_problem_with(problem, all) }
+
   var lines = 0
-  for part in parts {
+  for i, part in parts {
+    invariant read_parts(parts[..i])
+      == Reading { hashes: parts[..i].flat_map(each => each.hashes()), lines }
+
     lines += part.lines
+    proof first_refusal_stands(parts, i + 1)
     if part.is_refused { fail Problem.not_a_hash(lines) }
   }
 
   if parts.all(part => part.grouper.size == 0) {
+    prove parts.flat_map(part => part.listed) == all.hashes
     return :listed(Hashes.of(parts.flat_map(part => part.listed)) else fail Problem.no_hashes)
   }
 
   var groupers = List<Grouper>()
-  for edit part in parts { part.group_listed() }
-  for part in take parts { groupers.push(take part.grouper) }
-  :grouped(Groups.join(groupers))
+  for i, part in take parts {
+    invariant groupers.flat_map(each => each.hashes())
+      == (old parts)[..i].flat_map(each => each.hashes())
+
+    groupers.push(part.into_grouper())
+  }
+
+  grouped = Groups.join(groupers)
+  proof groups.piles_hold_the_hashes(grouped)
+  :grouped(grouped)
 }
 
 fn read_part(take input: io.Reader, max_listed: Int) -> Part {
+  proved require input.buffered().size == 0
+  claim every contents: List<u8> {
+    if succeeds and io.holds(input.name, contents) {
+      result.agrees_with(read_span(contents, input.position(), input.end))
+    }
+  }
+
   // A line with a hash takes at least two bytes.
   most_bytes = min(input.end, input.size() else input.end) - input.position()
   var part = Part { grouper: Grouper.new(most_bytes / 2 + 1, pick_interval) }
@@ -93,21 +212,67 @@ fn read_part(take input: io.Reader, max_listed: Int) -> Part {
 }
 
 fn Part.read_lines(edit self, edit input: io.Reader, max_listed: Int) {
-  var parser = Parser.new(), unfinished = 0
-  while input.fill(unfinished + 1) > unfinished {
+  spec name = (old input).name
+  spec start = (old input).position()
+  spec end = (old input).end
+  proved require @agrees_with(Reading {}), input.buffered().size == 0
+  claim every contents: List<u8> {
+    if succeeds and io.holds(name, contents) { @agrees_with(read_span(contents, start, end)) }
+  }
+
+  claim every contents: List<u8> {
+    if fails hash_lines.BadLine(line) and io.holds(name, contents) {
+      read_span(contents, start, end).is_refused
+        and line.number == read_span(contents, start, end).lines
+    }
+  }
+
+  var parser = Parser.new()
+  loop {
+    invariant input.name == name, input.end == end, not @is_refused, not input.buffered().has('\n')
+    invariant every contents: List<u8> {
+      if io.holds(name, contents) {
+        read_span(contents, start, end)
+          == parser.reading(@hashes()).then(read_span(contents, input.position(), end))
+      }
+    }
+
+    unfinished = input.buffered().size
+    if input.fill(unfinished + 1) <= unfinished { break }
+
     // Only the new bytes are searched, so that a very long line isn't read over and over.
     if input.buffered()[unfinished..].has('\n') {
+      prove every contents: List<u8> {
+        if io.holds(name, contents) {
+          starts_the_span(contents, input.position(), end, input.buffered())
+        }
+      } by {
+        whole_lines_come_first(contents, input.position(), end, input.buffered())
+      }
+
       skip_byte_order_mark(edit input)
       input.skip(parser.add_lines(input.buffered(), edit @listed))
     }
 
-    unfinished = input.buffered().size
     if @grouper.size > 0 or @listed.size >= max_listed { @group_listed() }
+  }
+
+  prove every contents: List<u8> {
+    if io.holds(name, contents) {
+      read_span(contents, input.position(), end) == last_line(input.position(), input.buffered())
+    }
+  } by {
+    last_line_is_the_rest(contents, input.position(), end, input.buffered())
   }
 
   skip_byte_order_mark(edit input)
   if not input.buffered().is_empty() { parser.add_line(input.buffered(), edit @listed) }
   @lines = parser.lines
+}
+
+fn Part.into_grouper(take self) -> Grouper {
+  @group_listed()
+  take @grouper
 }
 
 fn Part.group_listed(edit self) {
@@ -116,6 +281,11 @@ fn Part.group_listed(edit self) {
 }
 
 fn skip_byte_order_mark(edit input: io.Reader) {
+  spec skipped = mark_at((old input).position(), (old input).buffered())
+  claim input.name == (old input).name, input.end == (old input).end
+  claim input.position() == (old input).position() + skipped
+  claim input.buffered() == (old input).buffered()[skipped..]
+
   if input.position() == 0 and input.buffered().starts_with(byte_order_mark) {
     input.skip(byte_order_mark.size)
   }

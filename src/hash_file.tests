@@ -10,7 +10,7 @@ fn read_text(text: Str) -> List<u32> {
 
 fn read_text_in_parts(text: Str, parts: Int, max_listed: Int = 100) -> List<u32> {
   io.save("hashes", text)
-  hashes_of(read_in_parts(io.open("hashes"), text.size, parts, max_listed))
+  hashes_of(read_in_parts(io.open("hashes"), parts, max_listed))
 }
 
 test "blank lines, spaces and line endings don't matter" {
@@ -46,6 +46,16 @@ test "wherever a file is split among cores, each line is read once" {
 test "wherever a file is split, its first bad line is refused by its number" {
   text = "1\n\n22\n\u{feff}3\n4\nx\n"
   expect read_text_in_parts(text, each(1..=16)) fails Problem.not_a_hash(4)
+}
+
+test "a file may be split inside a line that's longer than several reads" {
+  text = "1\n" + "0".repeat(20_000) + "2\n3"
+  expect read_text_in_parts(text, each(2, 5)) == [1, 2, 3]
+}
+
+test "a part doesn't reach into what was added after the file was measured" {
+  io.save("hashes", "1\n2345\n")
+  expect end_of_line(io.open("hashes"), 2, 4) == 4
 }
 
 test "no hash is lost if all of a file's parts are grouped, or just some" {
