@@ -3,6 +3,7 @@ import cli
 import cores
 import io
 import ./hash_file
+import ./model { loads }
 import ./reduce { BucketCount }
 import ./report
 import ./samples { Sample, SampleSize }
@@ -17,6 +18,27 @@ claim before speed.measure(_, _, _, _) {
 }
 
 claim never uses FineClock except [speed.measure]
+
+// A table of the report has a row for each method, with that method's spread for the table's count,
+// over the whole of the sample that was loaded.
+claim before report.section(sample, count, rows) {
+  (any load_sample(_) returned loaded { identical(loaded, sample) })
+    and rows.map(row => row.method) == reduce.methods_for(count)
+    and every row in rows {
+      row.spread.describes(loads(row.method, sample.hashes(), count))
+    }
+}
+
+// The time in a row was measured for that row's method and that table's count.
+claim before report.section(sample, count, rows) {
+  any speed.measure(methods, timed, timed_count, _) returned speeds {
+    identical(timed, sample)
+      and timed_count == count
+      and methods.size == rows.size
+      and speeds.size == rows.size
+      and every i, row in rows { row.method == methods[i] and identical(row.speed, speeds[i]) }
+  }
+}
 
 // Compares modulo, multiply-shift and mask as ways to map 32-bit hashes onto buckets.
 data Options {

@@ -12,9 +12,21 @@ pub table Method | label: Str {
   mask           | "mask"
 }
 
+// A method's times are found by its label.
+claim every a: Method {
+  every b: Method { a == b or a.label != b.label }
+}
+
 // The methods that are worth comparing. Unless the count is a power of two, a mask would never
 // reach some of the buckets.
 pub fn methods_for(count: BucketCount) -> List<Method> {
+  claim result
+    == if count.is_power_of_two() {
+      [:modulo, :multiply_shift, :mask]
+    } else {
+      [:modulo, :multiply_shift]
+    }
+
   Method.all.filter(method => method is not :mask or count.is_power_of_two())
 }
 

@@ -11,7 +11,10 @@ pub data Speed { nanoseconds: F64, noise: F64 }
 // The harness hides these values from the optimizer. So it can't turn a division by the count into
 // something cheaper, and since it can't tell which bucket is read back, it has to work out them
 // all.
-data Job { hashes: List<u32>, count: BucketCount, read_back: Size = 0 }
+data Job { hashes: Block, count: BucketCount, read_back: Size = 0 }
+
+// A call's time is divided by this size.
+type Block = List<u32> where it.size == block_size
 
 // Returns a speed for each method, in order. The methods take turns in short rounds, so that a busy
 // moment on the machine affects them all.
@@ -21,18 +24,58 @@ pub fn measure(
   count: BucketCount,
   time_per_method: Duration,
 ) -> List<Speed> {
-  jobs = timing.inputs([Job { hashes: sample.excerpt(), count }])
-  var buckets = List.filled(block_size, u32(0))
-  report = timing.run(timing.Options { time_per_case: time_per_method }, (edit bench) => {
-    for method in methods {
-      bench.time(method.label, jobs, job => {
-        batch.reduce_by_eights(method, job.hashes, job.count, edit buckets)
-        buckets[job.read_back]
-      })
+  claim result.size == methods.size
+
+  // The harness is given this sample's hashes with this count, and each of the methods.
+  claim before timing.inputs<Job>(given) {
+    every job in given { job.count == count and job.hashes == sample.excerpt() }
+  }
+
+  claim before time_method(_, method, jobs, _) {
+    methods.has(method) and any timing.inputs<Job>(_) returned made { identical(made, jobs) }
+  }
+
+  claim never uses batch.reduce_by_eights except [time_method]
+
+  // Each speed is from the rounds that it reports under that method's name.
+  claim any timing.run(_, _) returned report {
+    every i, method in methods {
+      report.get(method.label) is some(rounds) and identical(result[i], per_hash(rounds))
     }
+  }
+
+  jobs = timing.inputs([Job { hashes: sample.excerpt(), count }])
+  var buckets: Block = List.filled(block_size, u32(0))
+  report = timing.run(timing.Options { time_per_case: time_per_method }, (edit bench) => {
+    for method in methods { time_method(edit bench, method, jobs, edit buckets) }
   })
 
   methods.map(method => per_hash(report.get(method.label) else panic("every method is timed")))
+}
+
+// All that's timed under a method's name is that method, on the job's own hashes and count.
+fn time_method(
+  edit bench: timing.Bench,
+  method: Method,
+  jobs: timing.Inputs<Job>,
+  edit buckets: Block,
+) {
+  claim before timing.Bench.time<Job>(_, name, inputs, _) {
+    name == method.label and identical(inputs, jobs)
+  }
+
+  claim before batch.reduce_by_eights(used, _, _, _) { used == method }
+
+  bench.time(method.label, jobs, job => {
+    claim before batch.reduce_by_eights(_, hashes, count, _) {
+      hashes == job.hashes and count == job.count
+    }
+
+    claim batch.reduce_by_eights.calls.size == 1
+
+    batch.reduce_by_eights(method, job.hashes, job.count, edit buckets)
+    buckets[job.read_back]
+  })
 }
 
 fn per_hash(block: timing.Case) -> Speed {
@@ -42,4 +85,16 @@ fn per_hash(block: timing.Case) -> Speed {
 test "a hash's time is its share of the median round's" {
   speed = per_hash(timing.Case { name: "mask", samples_ns: [1024.0, 99_999.0, 512.0] })
   expect speed.nanoseconds == 0.5
+}
+
+// This covers the one link that the claims leave out: that the harness passes on the job it's
+// given.
+test "the timed code leaves the method's own buckets for the job's count" {
+  (method, count) = (each(Method.all), each(1, 1000, 1024, reduce.hash_space))
+  hashes = Sample.random(5000, 1).excerpt()
+  jobs = timing.inputs([Job { hashes, count }])
+  var buckets: Block = List.filled(block_size, u32.max_value())
+  report = timing.run((edit bench) => time_method(edit bench, method, jobs, edit buckets))
+  expect report.cases.map(case => case.name) == [method.label]
+  expect buckets == hashes.map(hash => method.bucket(hash, count))
 }

@@ -33,6 +33,16 @@ expect_line out "^multiply-shift $timing +0 +1 +4,293,918,720 "
 # No core writes 500 buckets in a nanosecond, so such a time means that the work was optimized away.
 awk '/%/ && $2 < 0.002 { print "too fast to be true: " $0; exit 1 }' out
 
+# A division takes many times as long as a mask or a multiplication, so a row that shows another
+# method's time stands out.
+expect_exit 0 -t 200ms -b 1024 file hashes
+awk '/%/ { time[$1] = $2 }
+  END { exit !(time["modulo"] > 2 * time["mask"] && time["modulo"] > 2 * time["multiply-shift"]) }' out ||
+  { echo "modulo should be the slowest by far: $(cat out)"; exit 1; }
+
+# Nor does a division take a tenth of a microsecond, as it would seem to if the time were a block's.
+awk '/%/ && $2 > 100 { print "too slow to be true: " $0; exit 1 }' out
+
 # If the first count were timed before the second was checked, this would take hours.
 expect_exit 2 -t 1h -b 1024 -b 0 file hashes
 expect_line err 'must be 1 to 4294967296'
