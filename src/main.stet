@@ -8,6 +8,7 @@ import ./reduce { BucketCount }
 import ./report
 import ./samples { Sample, SampleSize }
 import ./speed
+import ./spread
 import ./survey { Survey }
 
 // Nothing is timed until the whole command line has been accepted, with no count of zero in it.
@@ -18,6 +19,10 @@ claim before speed.measure(_, _, _, _) {
 }
 
 claim never uses FineClock except [speed.measure]
+
+// No counting follows the start of the timing, which it could disturb.
+claim before survey.run(_, _, _) { speed.measure never called }
+claim never uses spread.measure except [survey.run]
 
 // A table of the report has a row for each method, with that method's spread for the table's count,
 // over the whole of the sample that was loaded.

@@ -46,6 +46,22 @@ test "a generator reports what a file of its hashes does" with scenarios {
   })
 }
 
+test "counts are reported in the order given, repeats included" with scenarios {
+  with_tool(() => {
+    [three, four] = good_report.trim().split_text("\n\n").list() else panic("it has two tables")
+    expect run_command("-b 4 -b 3 -b 4 file good")
+      == CommandResult { stdout: "{four}\n\n{three}\n\n{four}\n" }
+  })
+}
+
+test "the step and the seed are 1 by default, and a sequence has a million hashes" with scenarios {
+  with_tool(() => {
+    expect run_command("-b 6 sequence") == run_command("-b 6 sequence -n 1000000 --step 1")
+    expect run_command("-b 60 random -n 500") == run_command("-b 60 random -n 500 --seed 1")
+    expect run_command("-b 60 random -n 500") != run_command("-b 60 random -n 500 --seed 2")
+  })
+}
+
 fn refusal(exit_code: u8, message: Str) -> CommandResult {
   CommandResult { exit_code, stderr: "hashbench: {message}\n" }
 }

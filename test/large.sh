@@ -19,6 +19,22 @@ for cores in 1 3 4; do
 done
 cat decimal | spreads file - | diff expected -
 
+# The proofs don't rule out a panic. So these counts are at the edges of pages and groups, and of
+# the sizes where one way of counting gives way to another.
+edges() {
+  "$PROGRAM" -t 1ms -b 1 -b 2 -b 511 -b 512 -b 513 -b 65535 -b 1048577 -b 2097152 -b 2097153 \
+    -b 2097664 -b 4194305 -b 384000127 -b 384000128 -b 4294967295 -b 4294967296 "$@" > out
+  awk '/%/ { print $1, $4, $5, $6, $7 }' out
+}
+
+edges sequence -n 3000000 --step 1431 > expected
+test "$(wc -l < expected)" -eq 35
+for cores in 1 3; do
+  export STET_CORES=$cores
+  edges file decimal | diff expected -
+done
+export STET_CORES=4
+
 # A bad line's number counts the lines in other cores' parts.
 echo 4294967296 >> decimal
 if "$PROGRAM" -b 10 file decimal 2> err; then exit 1; fi

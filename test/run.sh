@@ -48,5 +48,12 @@ expect_exit 2 -t 1h -b 1024 -b 0 file hashes
 expect_line err 'must be 1 to 4294967296'
 test ! -s out
 
+if [ -w /dev/full ]; then
+  code=0
+  "$PROGRAM" -t 1ms -b 3 file hashes > /dev/full 2> err || code=$?
+  test "$code" = 1
+  expect_line err 'the report is incomplete'
+fi
+
 expect_exit 0 --help
 expect_line out usage
