@@ -292,7 +292,6 @@ pub fn Counters.fold_in_table(edit self, method: Method, finer: Counters) {
 
     invariant @has_gained(old self, fold, 0, finer.loads()[..done])
 
-    proof folding.gain_splits(fold, 0, finer.loads(), done, min(finer.size(), done + page_size))
     @fold_in(method, finer.size(), index * page_size, finer.page(index))
   }
 }
@@ -321,8 +320,6 @@ pub proof fn folding_adds_the_hashes(
   require before.holds(method, own_hashes, count), finer.holds(method, finer_hashes, finer_count)
   require after.has_folded(before, method, finer)
   claim after.holds(method, own_hashes + finer_hashes, count)
-
-  prove finer.loads() == model.loads(method, finer_hashes, finer_count)
 
   folding.gives_the_loads(method, finer_hashes, finer_count, count)
 }
@@ -356,8 +353,6 @@ inline fn add_if_all_fit(loads: [u8], edit low: [u8]) -> Bool {
 
   var overflow: u8 = 0
   for i in 0..low.size {
-    invariant overflow != 0 or every k in 0..i { low[k] + loads[k] <= 255 }
-
     overflow |= low[i].saturating_add(loads[i]) ^ (low[i] +% loads[i])
   }
 
@@ -371,8 +366,6 @@ pub fn Counters.totals(self) -> Totals {
 
   var totals = Totals {}
   for index in 0..@high.size {
-    invariant totals.tally() == tally(@loads()[..min(@size(), index * page_size)])
-
     proof model.tally_splits(@loads(), 0, index * page_size, min(@size(), (index + 1) * page_size))
     totals.merge(@page(index).totals())
   }
@@ -410,11 +403,7 @@ pub simd fn Loads.totals(self) -> Totals {
   simd512.enable()
   var totals = Totals {}
   if not @high.is_empty() {
-    for i, high in @high {
-      invariant totals.tally() == tally(@list()[..i])
-
-      totals.add(high + @low[i])
-    }
+    for i, high in @high { totals.add(high + @low[i]) }
 
     return totals
   }

@@ -17,8 +17,6 @@ pub fn of_counts(counts: [BucketCount]) -> List<Family> {
 
   var families = List<Family>()
   for count in reverse Set.of(counts).keys().sorted() {
-    invariant every family in families { family.is_sound() }
-
     if families.find_where(family => family.size % count == 0) is some(index) {
       families[index].counts.push(count)
     } else if families.find_where(family => can_enlarge(family.size, count)) is some(index) {
@@ -42,15 +40,7 @@ fn least_common_multiple(a: BucketCount, b: BucketCount) -> Int {
     if a % divisor == 0 { result % divisor == 0 }
   }
 
-  multiple = a / a.gcd(b) * b
-  prove multiple == a * (b / a.gcd(b))
-  prove every divisor: BucketCount {
-    if a % divisor == 0 { multiple % divisor == 0 }
-  } by {
-    division_is_unique(multiple, divisor, a / divisor * (b / a.gcd(b)), 0)
-  }
-
-  multiple
+  a / a.gcd(b) * b
 }
 
 test "counts share a table if one divides another, or they have a small common multiple" {

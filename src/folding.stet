@@ -34,9 +34,7 @@ pub proof fn gives_the_loads(
     fold.gain(0, loads(method, hashes, finer), bucket) == load(method, hashes, coarser, bucket)
   }
 
-  if hashes.size == 0 {
-    zeros_give_nothing(fold, 0, loads(method, hashes, finer))
-  } else {
+  if hashes.size > 0 {
     earlier = hashes[..hashes.size - 1]
     hash = hashes[hashes.size - 1]
     gives_the_loads(method, earlier, finer, coarser)
@@ -60,8 +58,6 @@ proof fn target_is_the_bucket(method: Method, hash: u32, finer: BucketCount, coa
   if method is :multiply_shift {
     bucket = hash * coarser / hash_space
     mul_monotonic(bucket * hash_space, hash * coarser, ratio)
-    mul_monotonic(hash * coarser + 1, (bucket + 1) * hash_space, ratio)
-    prove bucket * ratio <= hash * finer / hash_space < (bucket + 1) * ratio
   } else if method is :modulo {
     rest = hash % finer
     division_is_unique(hash, coarser, hash / finer * ratio + rest / coarser, rest % coarser)

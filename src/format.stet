@@ -61,13 +61,9 @@ pub proof fn reading_splits(text: [u8], middle: Int) {
   decreases text.size
   claim read_text(text) == read_text(text[..middle]).then(read_text(text[middle..]))
 
-  unfold read_text(text[..0])
   if 0 < middle < text.size {
     end = text.find_or_end('\n')
-    prove end < middle and text[..middle].find_or_end('\n') == end
     reading_splits(text[end + 1..], middle - end - 1)
-    unfold read_text(text)
-    unfold read_text(text[..middle])
   }
 }
 
@@ -81,10 +77,6 @@ pub spec fn is_line(text: [u8], start: Int, end: Int) -> Bool {
 pub proof fn one_more_line(text: [u8], start: Int, end: Int) {
   require is_line(text, start, end)
   claim read_text(text[start..]) == read_line(text[start..end]).then(read_text(text[end + 1..]))
-
-  prove text[start..].find_or_end('\n') == end - start
-
-  unfold read_text(text[start..])
 }
 
 // Where the last line feed ends, or 0 if there's none.

@@ -111,10 +111,7 @@ pub fn Groups.join(take groupers: List<Grouper>) -> Groups {
   claim result.hashes() == groupers.flat_map(grouper => grouper.hashes())
 
   var stores = List<Store>(), size = 0, picks = List<u32>()
-  for at, grouper in take groupers {
-    invariant size == hashes_in(stores).size, every store in stores { store.is_valid() }
-    invariant hashes_in(stores) == (old groupers)[..at].flat_map(each => each.hashes())
-
+  for grouper in take groupers {
     size += grouper.size
     picks.extend(grouper.picks)
     stores.append(take grouper.stores)
@@ -221,8 +218,6 @@ fn Store.new(capacity: Size) -> Store {
       store.chunks[each] == [u32(each)] and store.ends[each] == each * chunk_size
     }
 
-    invariant every each in group..group_count { store.chunks[each].size == 0 }
-
     store.start_chunk(group)
   }
 
@@ -307,8 +302,6 @@ simd fn Store.unpack(self, group: Int, chunks: [u32], edit hashes: [u32]) {
   simd512.enable()
   top = u32(group * group_width)
   for i in 0..hashes.size / chunk_size {
-    invariant @has_unpacked(group, chunks, hashes, i * chunk_size)
-
     if chunks.get(i + read_ahead) is some(later) { @prefetch_chunk(later) }
 
     bytes = @bytes[Int(chunks[i]) * chunk_bytes..][..chunk_bytes]

@@ -82,7 +82,6 @@ fn read_in_parts(file: io.File, parts: Int, max_listed: Int) -> Sample {
 
   spans = cut_into_spans(file, parts)
   all = cores.map(spans, each => read_at_span(file, each, max_listed))
-  prove all.size == spans.size
   prove every contents: List<u8> {
     if io.holds(file.name, contents) {
       every i, each in spans {
@@ -122,12 +121,6 @@ fn cut_into_spans(file: io.File, parts: Int) -> List<Span> {
   size = file.size()
   var spans = List<Span>(), start: Size = 0
   for part in 1..parts {
-    invariant every contents: List<u8> {
-      if io.holds(file.name, contents) {
-        size == contents.size and are_spans(contents, spans, start)
-      }
-    }
-
     end = end_of_line(file, share(size, part, parts), size)
     spans.push(Span { start, size: end - start })
     start = end
@@ -149,7 +142,6 @@ fn end_of_line(file: io.File, at: Size, size: Size) -> Size {
 
   var rest = file.reader(at: at, max_bytes: size - at)
   loop {
-    invariant rest.name == file.name, rest.end == size
     invariant every contents: List<u8> {
       if io.holds(file.name, contents) { rest.position() <= size }
     }

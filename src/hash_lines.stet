@@ -49,7 +49,6 @@ pub fn Parser.add_lines(edit self, text: [u8], edit hashes: List<u32>) -> Size {
     rest = text[at..]
     count = find_line_ends(rest.first_items(window), edit @ends)
     if count > 0 {
-      proof window_has_lines(text, at, @ends[..count])
       proof format.reading_splits(text[at..whole], Int(@ends[count - 1]) + 1)
       @add_window(text, at, count, edit hashes)
       at += Int(@ends[count - 1]) + 1
@@ -101,7 +100,6 @@ fn Parser.add_window(edit self, text: [u8], at: Size, count: Size, edit hashes: 
   claim if succeeds { @reading(hashes) == expected }
   claim if fails line { expected.is_refused and line.number == expected.lines }
 
-  proof window_has_lines(text, at, ends)
   gather(text, at, @ends[..count], edit @heads[..count], edit @tails[..count])
   is_hex = has_hex_prefix(@heads[count / 2])
   if convert(is_hex, @heads[..count], @tails[..count], edit @values[..count]) {
@@ -152,11 +150,10 @@ simd fn find_line_ends(text: [u8], edit ends: [u32]) -> Size {
 
     // Storing eight whether or not there are that many avoids a branch that's hard to predict.
     while next < count {
+      // What's stored past `count` is never read.
       invariant is_scanning(text, ends, min(next, count), count, index * 64, feeds)
 
       for k in 0..8 {
-        invariant is_scanning(text, ends, min(next + k, count), count, index * 64, feeds)
-
         spec (before, found) = (ends, min(next + k, count))
         ends[next + k] = u32(index * 64 + masks.first_set_bit(feeds))
         proof one_more_end(text, before, ends, found, count, index * 64, feeds)
@@ -182,11 +179,6 @@ fn gather(text: [u8], at: Size, ends: [u32], edit heads: [u64], edit tails: [u64
   var start = at
   for i, offset in ends {
     invariant start == at + line_start(ends, i)
-    invariant if at <= text.size and are_line_ends(text[at..], ends) {
-      every k in 0..i {
-        is_gathered(line_at(text[at..], ends, k), heads[k], tails[k])
-      }
-    }
 
     feed = at + offset
     if feed >= 9 and start < feed and feed < text.size {
@@ -211,16 +203,12 @@ simd fn convert(is_hex: Bool, heads: [u64], tails: [u64], edit values: [u32]) ->
   var all_bits: u64 = 0
   if is_hex {
     for i in 0..values.size {
-      invariant all_bits > u32.max_value() or are_spelled(heads, tails, values[..i])
-
       value = hex_value(heads[i], tails[i])
       values[i] = u32.wrap(value)
       all_bits |= value
     }
   } else {
     for i in 0..values.size {
-      invariant all_bits > u32.max_value() or are_spelled(heads, tails, values[..i])
-
       value = decimal_value(heads[i], tails[i])
       values[i] = u32.wrap(value)
       all_bits |= value
@@ -277,16 +265,12 @@ inline fn decimal_value(head: u64, tail: u64) -> u64 {
         is_a_digit(byte_of(tail, 7 - back))
       }
 
-      is_a_digit(byte_of(head, 0))
-      is_a_digit(byte_of(head, 1))
       prove byte_of(first_two, 0) == byte_of(head, 0) ^ 0x30
         and byte_of(first_two, 1) == byte_of(head, 1) ^ 0x30
       prove leading >> 8 == byte_of(leading, 1) and leading & 0xff == byte_of(leading, 0)
       prove digit_from_end(head, tail, length, 8) == byte_of(leading, 1)
       prove digit_from_end(head, tail, length, 9) == byte_of(leading, 0)
-      prove value == value_from(head, tail, length, 10, 0) by {
-        unfold value_from(head, tail, length, 10, 0) 11
-      }
+      prove value == value_from(head, tail, length, 10, 0)
     }
 
     value
@@ -355,9 +339,6 @@ inline fn join_hex(nibbles: u64) -> u64 {
     }
 
     prove every k in 0..4 { byte_of(value, 3 - k) == byte_of(pairs, 2 * k) }
-    prove value
-      == ((byte_of(value, 3) * 256 + byte_of(value, 2)) * 256 + byte_of(value, 1)) * 256
-        + byte_of(value, 0)
   }
 
   value

@@ -89,10 +89,7 @@ pub proof fn parts_make_the_whole(sample: Sample, part: Int, parts: Int) {
   claim sample.parts(0, part + 1, parts)
     == sample.parts(0, part, parts) + sample.parts(part, part + 1, parts)
 
-  has_its_size(sample)
   (middle, end) = (sample.units() * part / parts, sample.units() * (part + 1) / parts)
-  prove 0 <= middle <= end <= sample.units()
-  prove sample.units() * parts / parts == sample.units()
   if sample is :grouped(all) { groups.piles_split(all, 0, middle, end) }
 }
 
@@ -150,7 +147,6 @@ simd fn fill_random(seed: u64, start: Int, edit hashes: [u32]) {
   var input = seed +% (u64.wrap(start) *% 4 +% 2) *% golden_gamma
   for i in 0..hashes.size {
     invariant input == (seed + ((start + i) * 4 + 2) * golden_gamma) % (1 << 64)
-    invariant every k in 0..i { hashes[k] == random_hash(seed, start + k) }
 
     hashes[i] = scramble(input)
     input = input +% golden_gamma *% 4
@@ -170,9 +166,6 @@ simd fn fill_sequence(step: u32, start: Int, edit hashes: [u32]) {
 
   var next = u32.wrap(start) *% step
   for i in 0..hashes.size {
-    invariant next == (start + i) * step % hash_space
-    invariant every k in 0..i { hashes[k] == (start + k) * step % hash_space }
-
     hashes[i] = next
     next = next +% step
   }

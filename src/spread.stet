@@ -48,10 +48,7 @@ pub fn measure(method: Method, sample: Sample, count: BucketCount) -> Spread {
   }
 
   spread = summary.finish(count)
-  proof {
-    samples.has_its_size(sample)
-    tally_gives_the_spread(spread, all)
-  }
+  proof tally_gives_the_spread(spread, all)
 
   spread
 }
@@ -63,7 +60,6 @@ fn count_loads(method: Method, sample: Sample, count: BucketCount) -> List<Int> 
   var buckets = [u32(0); block_size]
   proof samples.parts_make_the_whole(sample, 0, 1)
   loop {
-    invariant counted.size == count
     invariant every bucket in 0..count {
       counted[bucket] + load(method, sample.unread(cursor), count, bucket)
         == load(method, sample.hashes(), count, bucket)
@@ -73,7 +69,6 @@ fn count_loads(method: Method, sample: Sample, count: BucketCount) -> List<Int> 
     if size == 0 { return counted }
     spec before = counted
     for i, bucket in buckets[..size] {
-      invariant counted.size == count
       invariant every each in 0..count {
         counted[each] == before[each] + occurrences(buckets[..i], each)
       }
@@ -89,7 +84,6 @@ fn sorted_buckets(method: Method, sample: Sample, count: BucketCount) -> List<u3
 
   var all = List<u32>(), cursor = sample.start_part(0, 1), buckets = [u32(0); block_size]
   all.reserve(sample.size())
-  proof samples.parts_make_the_whole(sample, 0, 1)
   loop {
     invariant every bucket in all { bucket < count }
     invariant every bucket in 0..count {
@@ -124,7 +118,6 @@ fn reduce_next(
   var block = [u32(0); block_size]
   size = sample.read(edit cursor, edit block)
   batch.reduce_by_eights(method, block[..size], count, edit buckets[..size])
-  proof model.buckets_give_the_loads(method, block[..size], count, buckets[..size])
   size
 }
 
@@ -162,7 +155,6 @@ fn Summary.add_sorted(edit self, buckets: [u32], all: ProofOnly<List<Int>>) {
   proof run_is_a_load(buckets, all, 0, 0)
   var run_start = 0
   for at, bucket in buckets {
-    invariant 0 <= run_start <= at, at < buckets.size or run_start == at
     invariant is_run(buckets, run_start, at),
       @agrees_with(tally(all[..bucket_at(buckets, all, run_start)]))
 

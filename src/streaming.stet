@@ -26,8 +26,6 @@ pub fn count(sample: Sample, tables: [Table], workers: Int) -> List<Counters> {
   spec all_parts = rounds * workers
   var merged = List<Counters>()
   for round in 0..rounds {
-    invariant has_merged(merged, tables, sample, round * workers, all_parts)
-
     parts = parallel.filled_by(workers, worker => {
       count_part(sample, round * workers + worker, rounds * workers, tables)
     })

@@ -207,7 +207,6 @@ fn folded_totals(
   proved require finer.holds(method, counted, finer.size())
   claim result.tally() == tally(loads(method, counted, count))
 
-  prove finer.loads() == loads(method, counted, finer.size())
   if count == finer.size() { return finer.totals() }
   var coarser = Counters.new(count)
   spec empty = coarser
@@ -233,11 +232,7 @@ fn settle(sample: Sample, counts: [BucketCount], found: Found) -> Survey {
 
   var spreads = Spreads()
   for count in Set.of(counts) {
-    invariant are_right(spreads, sample.hashes())
-
     for method in counted_methods {
-      invariant are_right(spreads, sample.hashes())
-
       spreads[(method, count)] = found.spread(sample, method, count)
     }
   }

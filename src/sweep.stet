@@ -117,8 +117,6 @@ fn runs_in_order(method: Method, buckets: BucketCount) -> List<Run> {
 
   var runs = List<Run>()
   for group in 0..group_count {
-    invariant layout.all_fit(runs), layout.takes_each_once(runs, group)
-
     spec earlier = runs
     first = Int(method.bucket(u32(group * group_width), buckets))
     if method is :modulo {
@@ -134,9 +132,7 @@ fn runs_in_order(method: Method, buckets: BucketCount) -> List<Run> {
     proof one_more_group(layout, earlier, runs, group)
   }
 
-  spec unsorted = runs
   runs.sort_by_int(run => run.first)
-  proof order_is_ignored(layout, unsorted, runs)
   runs
 }
 
@@ -172,17 +168,15 @@ fn Sweep.count(edit self, hashes: Groups, all_runs: [Run]) {
   var block = [u32(0); block_size], places = [u32(0); block_size]
   spec ring_size = ring.size()
   proof {
-    nothing_is_skipped(plan, @outcome, open)
     prove every run in runs { 1 <= run.size <= group_width + 1 } by {
       spot_is_in_the_run(layout, run, 0)
     }
 
-    prove every run in runs { run.size + page_size <= ring_size }
-    prove ring_size <= 1 << 31
     empty_ring_is_open(plan, ring, open)
   }
 
   for i, run in runs {
+    // The outcome has the buckets before `open`, and the ring has the later ones' loads so far.
     invariant ring.size() == ring_size, @has_closed(plan, open), plan.is_open(ring, open, i)
     invariant i == runs.size or open <= runs[i].first
 
@@ -216,9 +210,6 @@ inline fn Sweep.count_run(
     size = hashes.read(edit cursor, edit block)
     if size == 0 { return }
     find_places(@method, @buckets, run, u32(ring.size()), block[..size], edit places[..size])
-    prove every k in 0..size { block[k] / group_width == run.group } by {
-      prove block[k] == own[seen.size + k]
-    }
 
     proof places_give_the_hits(layout, run, ring.size(), seen, block[..size], places[..size])
     ring.count(places[..size])
@@ -242,9 +233,6 @@ inline fn Sweep.close_pages(
   claim limit < open + page_size, open <= max(limit, old open)
 
   while open + page_size <= limit {
-    invariant ring.size() == old ring.size(), open <= max(limit, old open)
-    invariant @has_closed(plan, open), plan.is_open(ring, open, counted)
-
     spec (sweep_before, ring_before) = (self, ring)
     @close_page(open, edit ring)
     proof {
@@ -314,8 +302,6 @@ simd fn find_places(
     // Neighboring hashes have neighboring buckets, as they do by either method for 2^32 buckets.
     shift = first_place -% u32(run.group * group_width)
     for i, hash in hashes {
-      invariant layout.has_placed(run, ring_size, hashes[..i], places)
-
       proof spot_is_placed(layout, run, hash, ring_size)
       places[i] = wrap_once(hash +% shift, ring_size)
     }

@@ -77,26 +77,9 @@ proof fn adding_keeps_valid(before: Store, after: Store, hash: u32) {
 
   claim after.is_valid()
 
-  unfold before.is_valid()
-  pile_is_kept(before, group)
-  prove every other in 0..group_count { before.ends[other] / chunk_size < before.used_chunks } by {
-    pile_is_kept(before, other)
-    prove before.ends[other] / chunk_size == before.chunks[other][before.chunks[other].size - 1]
-  }
+  prove every other in 0..group_count { before.ends[other] / chunk_size < before.used_chunks }
 
-  prove after.has_chunks_apart()
-  prove every other in 0..group_count { after.keeps_pile(other) } by {
-    pile_is_kept(before, other)
-    pile = in_group(before.hashes, other)
-    prove in_group(after.hashes, other) == if other == group { pile + [hash] } else { pile }
-    prove every k in 0..pile.size {
-      packed(after.bytes, after.position(other, k)) == pile[k] % packed_space
-    } by {
-      prove after.position(other, k) == before.position(other, k)
-      prove before.position(other, k) / chunk_size == before.chunks[other][k / chunk_size]
-      prove before.position(other, k) != position
-    }
-  }
+  prove every other in 0..group_count { after.keeps_pile(other) } by { pile_is_kept(before, other) }
 }
 
 // Whether the first few hashes are those in these chunks, with the group's top bits put back.
@@ -133,11 +116,7 @@ proof fn piles_of_a_group(all: Groups, group: Int, store: Int) {
   claim all.piles(store * group_count + group, all.pile_count(), group_count)
     == in_group(hashes_in(all.stores[store..]), group)
 
-  if store < all.stores.size {
-    piles_of_a_group(all, group, store + 1)
-    prove hashes_in(all.stores[store..])
-      == all.stores[store].hashes + hashes_in(all.stores[store + 1..])
-  }
+  if store < all.stores.size { piles_of_a_group(all, group, store + 1) }
 }
 
 pub proof fn piles_split(all: Groups, first: Int, middle: Int, end: Int) {
@@ -157,18 +136,7 @@ pub proof fn piles_hold_the_hashes(all: Groups) {
     group = Int(hash / group_width)
     only_its_group_has_it(all, hash, 0, group)
     piles_of_a_group(all, group, 0)
-    group_has_its_hashes(all.hashes(), group, hash)
   }
-
-  permutation_size(piled, all.hashes())
-}
-
-proof fn group_has_its_hashes(hashes: [u32], group: Int, hash: u32) {
-  decreases hashes.size
-  claim in_group(hashes, group).count_of(hash)
-    == if hash / group_width == group { hashes.count_of(hash) } else { 0 }
-
-  if hashes.size > 0 { group_has_its_hashes(hashes[..hashes.size - 1], group, hash) }
 }
 
 // `own` is the first pile from `first` on that belongs to the hash's group.
@@ -182,6 +150,5 @@ proof fn only_its_group_has_it(all: Groups, hash: u32, first: Int, own: Int) {
 
   if first < end {
     only_its_group_has_it(all, hash, first + 1, if first == own { own + group_count } else { own })
-    group_has_its_hashes(all.stores[first / group_count].hashes, first % group_count, hash)
   }
 }

@@ -44,12 +44,7 @@ proof fn whole_lines_come_first(contents: [u8], at: Int, end: Int, buffered: [u8
   text = span(contents, at, end)
   mark = mark_at(at, buffered)
   whole = format.end_of_whole_lines(buffered[mark..])
-  prove mark == mark_at(at, text) and whole > 0
   format.reading_splits(text[mark..], whole)
-  prove text[mark..][..whole] == buffered[mark..][..whole]
-  prove text[mark..][whole..] == span(contents, at + mark + whole, end)
-  unfold read_span(contents, at, end)
-  unfold read_span(contents, at + mark + whole, end)
 }
 
 spec fn last_line(at: Int, buffered: [u8]) -> Reading {
@@ -60,11 +55,6 @@ spec fn last_line(at: Int, buffered: [u8]) -> Reading {
 proof fn last_line_is_the_rest(contents: [u8], at: Int, end: Int, buffered: [u8]) {
   require not buffered.has('\n'), buffered == span(contents, at, end)
   claim read_span(contents, at, end) == last_line(at, buffered)
-
-  line = buffered[mark_at(at, buffered)..]
-  prove line.find_or_end('\n') == line.size
-  unfold read_span(contents, at, end)
-  unfold format.read_text(line) 2
 }
 
 spec fn read_parts(parts: [Part]) -> Reading {
@@ -97,13 +87,9 @@ proof fn parts_make_the_file(contents: [u8], spans: [Span], parts: [Part], end: 
   decreases spans.size
   claim is_between_lines(contents, end) and are_alike(read_parts(parts), read_file(contents[..end]))
 
-  unfold format.read_text(contents[..0])
   if spans.last() is some(last) {
     parts_make_the_file(contents, spans[..spans.size - 1], parts[..spans.size - 1], last.start)
     file_splits(contents[..end], last.start)
-    unfold read_span(contents, last.start, end)
-    prove contents[..end][..last.start] == contents[..last.start]
-    prove contents[..end][last.start..] == span(contents, last.start, end)
   }
 }
 
@@ -114,10 +100,5 @@ proof fn file_splits(contents: [u8], middle: Int) {
       == read_file(contents[..middle]).then(format.read_text(contents[middle..]))
 
   mark = mark_size(contents)
-  if middle > 0 {
-    prove mark_size(contents[..middle]) == mark
-    format.reading_splits(contents[mark..], middle - mark)
-    prove contents[mark..][..middle - mark] == contents[..middle][mark..]
-    prove contents[mark..][middle - mark..] == contents[middle..]
-  }
+  if middle > 0 { format.reading_splits(contents[mark..], middle - mark) }
 }

@@ -39,8 +39,6 @@ proof fn eight_digits_spell(head: u64, tail: u64, count: Int, nibbles: u64) {
   }
 
   claim spells(head, tail, count, 16, joined(nibbles, 16))
-
-  unfold value_from(head, tail, count, 16, 0) 11
 }
 
 spec fn is_decimal(head: u64, tail: u64, value: Int) -> Bool {
@@ -81,11 +79,8 @@ proof fn loads_gather_the_line(text: [u8], start: Int, end: Int, feed: Int, head
   require tail == text.load_le64(end - 8)
   claim is_gathered(text[start..feed], head, tail)
 
-  loaded_word_has_bytes(text, end - 8)
-  loads_16(text, start)
   prove head >> 16 == end - start
   prove byte_of(head, 0) == text[start] and byte_of(head, 1) == text[start + 1]
-  unfold is_gathered(text[start..feed], head, tail)
 }
 
 proof fn digits_have_the_value(digits: [u8], head: u64, tail: u64, radix: Int, back: Int) {
@@ -106,19 +101,12 @@ proof fn quick_value_is_right(line: [u8], head: u64, tail: u64, hash: u32) {
   require is_gathered(line, head, tail), is_spelled(head, tail, hash)
   claim format.read_line(line) == format.Reading { hashes: [hash], lines: 1 }
 
-  unfold is_gathered(line, head, tail)
   word = line[..head >> 16]
   (digits, radix) = if is_decimal(head, tail, hash) { (word, 10) } else { (word[2..], 16) }
-  prove spells(head, tail, digits.size, radix, hash)
-  prove every i, byte in digits {
-    digit_of(byte) == digit_from_end(head, tail, digits.size, digits.size - 1 - i)
-  }
 
   digits_have_the_value(digits, head, tail, radix, 0)
   prove every byte in digits { digit_of(byte) < radix }
-  prove hash_in(word) == hash by { unfold hash_in(word) }
-  prove line.trim() == word
-  unfold format.read_line(line)
+  prove hash_in(word) == hash
 }
 
 proof fn is_a_digit(byte: u8) {

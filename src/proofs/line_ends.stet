@@ -84,37 +84,16 @@ proof fn clearing_takes_one(feeds: u64) {
   claim masks.clear_first_set_bit(feeds).count_ones() == max(0, feeds.count_ones() - 1)
 }
 
-// The lines' starts never go back.
-proof fn window_has_lines(text: [u8], at: Int, ends: [u32]) {
-  require 0 <= at <= text.size, ends.size >= 1, are_line_ends(text[at..], ends)
-  claim at + line_start(ends, ends.size) <= end_of_whole_lines(text)
-
-  prove is_line(text[at..], line_start(ends, ends.size - 1), ends[ends.size - 1])
-}
-
 // What the lines hold, from this one on.
 spec fn read_from(text: [u8], ends: [u32], line: Int) -> Reading {
   (start, end) = (line_start(ends, line), line_start(ends, ends.size))
   if start < end <= text.size { read_text(text[start..end]) } else { Reading {} }
 }
 
-proof fn ends_ascend(text: [u8], ends: [u32], line: Int) {
-  require are_line_ends(text, ends), 0 <= line < ends.size
-  decreases ends.size - line
-  claim ends[line] <= ends[ends.size - 1] < text.size
-
-  if line + 1 < ends.size { ends_ascend(text, ends, line + 1) }
-}
-
 proof fn next_line(text: [u8], ends: [u32], line: Int) {
   require are_line_ends(text, ends), 0 <= line < ends.size
   claim read_from(text, ends, line)
     == read_line(line_at(text, ends, line)).then(read_from(text, ends, line + 1))
-
-  ends_ascend(text, ends, line)
-  end = line_start(ends, ends.size)
-  format.one_more_line(text[..end], line_start(ends, line), ends[line])
-  unfold read_text(text[end..end])
 }
 
 proof fn every_line_is_a_hash(text: [u8], ends: [u32], values: [u32], line: Int) {
@@ -126,8 +105,5 @@ proof fn every_line_is_a_hash(text: [u8], ends: [u32], values: [u32], line: Int)
   decreases ends.size - line
   claim read_from(text, ends, line) == Reading { hashes: values[line..], lines: ends.size - line }
 
-  if line < ends.size {
-    next_line(text, ends, line)
-    every_line_is_a_hash(text, ends, values, line + 1)
-  }
+  if line < ends.size { every_line_is_a_hash(text, ends, values, line + 1) }
 }

@@ -7,12 +7,7 @@ proof fn is_the_sequence(all: Progression, size: Int, step: u32) {
   require size == all.terms or all.terms * all.step == hash_space
   claim all.hashes() == sequence_hashes(size, step)
 
-  unfold all.hashes()
-  prove every i in 0..size { all.term(i % all.terms) == i * step % hash_space } by {
-    if size > all.terms and step != 0 {
-      prove i * step == i / all.terms * hash_space + i % all.terms * step
-    }
-  }
+  prove every i in 0..size { all.term(i % all.terms) == i * step % hash_space }
 }
 
 // How many of the first terms land in this bucket.
@@ -26,7 +21,6 @@ proof fn load_by_laps(all: Progression, method: Method, count: BucketCount, buck
     == all.laps * all.hits(method, count, bucket, all.terms)
       + all.hits(method, count, bucket, all.extra)
 
-  unfold all.hashes()
   load_so_far(all, method, count, bucket, all.laps, all.extra)
 }
 
@@ -46,8 +40,6 @@ proof fn load_so_far(
   if extra > 0 {
     load_so_far(all, method, count, bucket, laps, extra - 1)
     index_splits(laps, extra - 1, all.terms)
-    unfold all.hashes()
-    prove all.hashes()[laps * all.terms + extra - 1] == all.term(extra - 1)
   } else if laps > 0 {
     load_so_far(all, method, count, bucket, laps - 1, all.terms)
   }
@@ -89,23 +81,7 @@ proof fn hits_are_a_hand(
   decreases terms
   claim all.hits(method, count, places[turn], terms) == hand(terms, places.size, turn)
 
-  if terms > 0 {
-    hits_are_a_hand(all, method, count, places, turn, terms - 1)
-    deal_one_more(terms - 1, places.size, turn)
-    prove method.bucket(all.term(terms - 1), count) == places[(terms - 1) % places.size]
-  }
-}
-
-proof fn deal_one_more(cards: Int, players: Int, player: Int) {
-  require cards >= 0, 0 <= player < players
-  claim hand(cards + 1, players, player)
-    == hand(cards, players, player) + Int(cards % players == player)
-
-  if cards % players == players - 1 {
-    division_is_unique(cards + 1, players, cards / players + 1, 0)
-  } else {
-    division_is_unique(cards + 1, players, cards / players, cards % players + 1)
-  }
+  if terms > 0 { hits_are_a_hand(all, method, count, places, turn, terms - 1) }
 }
 
 proof fn others_get_no_hits(
@@ -122,7 +98,6 @@ proof fn others_get_no_hits(
 
   if terms > 0 {
     others_get_no_hits(all, method, count, places, bucket, terms - 1)
-    prove method.bucket(all.term(terms - 1), count) == places[(terms - 1) % places.size]
   }
 }
 
@@ -137,7 +112,6 @@ proof fn dealing_gives_the_tally(
 
   found = loads(method, all.hashes(), count)
   prove every turn in 0..places.size { found[places[turn]] == all.dealt(places.size)[turn] } by {
-    load_by_laps(all, method, count, places[turn])
     hits_are_a_hand(all, method, count, places, turn, all.terms)
     hits_are_a_hand(all, method, count, places, turn, all.extra)
   }
@@ -145,7 +119,6 @@ proof fn dealing_gives_the_tally(
   prove every bucket in 0..count { found[bucket] == 0 or places.has(bucket) } by {
     load_by_laps(all, method, count, bucket)
     others_get_no_hits(all, method, count, places, bucket, all.terms)
-    others_get_no_hits(all, method, count, places, bucket, all.extra)
   }
 
   model.tally_ignores_places(found, places, all.dealt(places.size))
@@ -159,11 +132,9 @@ proof fn modulo_deals_in_turn(all: Progression, count: BucketCount, period: Int)
   common = count.gcd(step)
   places = range_list(0, period).map(i => i * step % count)
   prove period * common == count and period >= 1
-  prove period * step == step / common * count
   prove every j in 0..period {
     every i in 0..j { places[i] != places[j] }
   } by {
-    prove (j - i) * step == (j * step / count - i * step / count) * count
     no_shorter_period(step, count, j - i, j * step / count - i * step / count)
   }
 
@@ -171,7 +142,6 @@ proof fn modulo_deals_in_turn(all: Progression, count: BucketCount, period: Int)
     Method.modulo.bucket(all.term(i), count) == places[i % period]
   } by {
     term_is_a_multiple(all, i)
-    repeats_each_period(i, step, count, period, step / common)
   }
 
   dealing_gives_the_tally(all, :modulo, count, places)
@@ -182,16 +152,6 @@ proof fn term_is_a_multiple(all: Progression, index: Int) {
   claim all.term(index) == index * all.step
 }
 
-proof fn repeats_each_period(index: Int, step: Int, count: Int, period: Int, turns: Int) {
-  require index >= 0, step >= 1, count >= 1, period >= 1, period * step == turns * count
-  claim index * step % count == index % period * step % count
-
-  rest = index % period * step
-  multiply_both_sides(period * step, turns * count, index / period)
-  multiply_both_sides(index, index / period * period + index % period, step)
-  division_is_unique(index * step, count, index / period * turns + rest / count, rest % count)
-}
-
 // This is Euclid's argument: if some steps come back to bucket 0, so do `count % steps` of them.
 proof fn no_shorter_period(step: Int, count: BucketCount, steps: Int, turns: Int) {
   require 1 <= step <= Int.max_value(), steps >= 1, steps * step == turns * count
@@ -199,16 +159,9 @@ proof fn no_shorter_period(step: Int, count: BucketCount, steps: Int, turns: Int
   claim steps * count.gcd(step) >= count
 
   times = count / steps
-  multiply_both_sides(steps * step, turns * count, times)
   if count % steps == 0 {
-    prove steps * step == steps * (turns * times)
-    prove step == turns * times and times >= 1
     division_is_unique(step, times, turns, 0)
-    division_is_unique(count, times, steps, 0)
-    prove count.gcd(step) % times == 0
-    prove count.gcd(step) >= times
   } else {
-    prove count % steps * step == (step - times * turns) * count
     no_shorter_period(step, count, count % steps, step - times * turns)
   }
 }
@@ -222,8 +175,6 @@ proof fn wide_steps_deal_in_turn(all: Progression, count: BucketCount) {
     every i in 0..j { places[i] != places[j] }
   } by {
     term_is_a_multiple(all, i)
-    term_is_a_multiple(all, j)
-    mul_monotonic(i + 1, j, all.step * count)
   }
 
   dealing_gives_the_tally(all, :multiply_shift, count, places)
@@ -238,9 +189,6 @@ proof fn term_reaches_bucket(all: Progression, count: BucketCount, index: Int, b
   require 0 <= index < all.terms, bucket >= 0
   claim (Method.multiply_shift.bucket(all.term(index), count) >= bucket)
     == (index >= all.run_start(bucket, count))
-
-  term_is_a_multiple(all, index)
-  quotient_bound(bucket * hash_space + all.step * count - 1, all.step * count, index + 1)
 }
 
 // Runs differ in length by at most one.
@@ -250,16 +198,9 @@ proof fn run_has_a_share(all: Progression, count: BucketCount, bucket: Int) {
   spec length = all.run_start(bucket + 1, count) - all.run_start(bucket, count)
   claim all.run_start(bucket, count) >= 0
   claim 0 <= all.shortest_run(count) <= length <= all.shortest_run(count) + 1
-
-  quotients_add(bucket * hash_space + all.step * count - 1, hash_space, all.step * count)
 }
 
 spec fn Progression.shortest_run(self, count: BucketCount) -> Int { hash_space / (@step * count) }
-
-proof fn quotients_add(a: Int, b: Int, divisor: Int) {
-  require a >= 0, b >= 0, divisor >= 1
-  claim a / divisor + b / divisor <= (a + b) / divisor <= a / divisor + b / divisor + 1
-}
 
 proof fn hits_are_a_run(all: Progression, count: BucketCount, bucket: Int, terms: Int) {
   require bucket >= 0, 0 <= terms <= all.terms
@@ -267,7 +208,6 @@ proof fn hits_are_a_run(all: Progression, count: BucketCount, bucket: Int, terms
   claim all.hits(:multiply_shift, count, bucket, terms)
     == min(terms, all.run_start(bucket + 1, count)) - min(terms, all.run_start(bucket, count))
 
-  run_has_a_share(all, count, bucket)
   if terms > 0 {
     hits_are_a_run(all, count, bucket, terms - 1)
     term_reaches_bucket(all, count, terms - 1, bucket)
@@ -285,7 +225,6 @@ proof fn load_is_a_run(all: Progression, count: BucketCount, bucket: Int) {
       + (min(all.extra, end) - min(all.extra, start))
 
   load_by_laps(all, :multiply_shift, count, bucket)
-  hits_are_a_run(all, count, bucket, all.terms)
   hits_are_a_run(all, count, bucket, all.extra)
 }
 
@@ -320,15 +259,6 @@ proof fn runs_have_five_parts(all: Progression, count: BucketCount, middle: Int,
       to_middle.plus(tally(found[middle + 1..last])).plus(even_tally(found[last], 1))
     }
 
-  load_by_place(all, count, middle, last, middle)
-  prove all.are_whole_runs(0, middle, all.laps + Int(all.extra > 0), count) by {
-    prove every bucket in 0..middle {
-      all.are_whole_runs(bucket, bucket + 1, all.laps + Int(all.extra > 0), count)
-    } by {
-      load_by_place(all, count, middle, last, bucket)
-    }
-  }
-
   prove every bucket in middle + 1..last {
     all.are_whole_runs(bucket, bucket + 1, all.laps, count)
   } by {
@@ -358,14 +288,9 @@ proof fn load_by_place(all: Progression, count: BucketCount, middle: Int, last: 
   claim if bucket > last { found == 0 }
 
   term_is_a_multiple(all, all.extra)
-  term_is_a_multiple(all, all.terms - 1)
-  term_reaches_bucket(all, count, all.extra, middle)
-  term_reaches_bucket(all, count, all.terms - 1, middle)
   term_reaches_bucket(all, count, all.extra, bucket)
   term_reaches_bucket(all, count, all.extra, bucket + 1)
-  term_reaches_bucket(all, count, all.terms - 1, bucket)
   term_reaches_bucket(all, count, all.terms - 1, bucket + 1)
-  run_has_a_share(all, count, bucket)
   load_is_a_run(all, count, bucket)
 }
 
@@ -389,7 +314,6 @@ proof fn runs_have_two_lengths(
     runs_have_two_lengths(all, count, start, end - 1, repeats)
     run_has_a_share(all, count, end - 1)
     length = all.run_start(end, count) - all.run_start(end - 1, count)
-    prove loads(:multiply_shift, all.hashes(), count)[end - 1] == repeats * length
     if length == short {
       add_to_two_loads(
         repeats * short,
@@ -405,8 +329,6 @@ proof fn runs_have_two_lengths(
         longer_runs - 1,
       )
     }
-  } else {
-    unfold two_loads(repeats * short, 0, repeats * (short + 1), 0)
   }
 }
 
@@ -446,15 +368,10 @@ proof fn runs_by_their_sum(
   runs_have_two_lengths(all, count, start, end, repeats)
   run_has_a_share(all, count, end - 1)
   short = all.shortest_run(count)
-  mul_nonnegative(end - start, short)
-  prove all.run_start(end - 1 + 1, count) <= all.terms
-  prove terms == all.run_start(end, count) - all.run_start(start, count)
   rest = terms - (end - start) * short
   if rest == end - start {
     division_is_unique(terms, end - start, short + 1, 0)
   } else {
     division_is_unique(terms, end - start, short, rest)
   }
-
-  unfold two_loads(repeats * short, end - start - rest, repeats * (short + 1), rest)
 }

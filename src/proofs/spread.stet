@@ -8,8 +8,6 @@ pub proof fn tally_gives_the_spread(spread: Spread, loads: [Int]) {
 
   model.tally_has_the_extremes(loads)
   prove loads.count(load => load == 0) + loads.count(load => load != 0) == loads.size
-  count_range(loads, load => load == 0)
-  unfold spread.describes(loads)
 }
 
 // Whether the buckets are in order, and each is there as often as its load says.
@@ -42,9 +40,6 @@ proof fn run_is_a_load(buckets: [u32], all: [Int], start: Int, end: Int) {
   claim tally(all[..next]) == tally(all[..own]).plus(even_tally(end - start, 1))
 
   gap = if end == 0 { 0 } else { own + 1 }
-  prove every bucket in gap..next { all[bucket] == 0 } by {
-    occurs_in_a_span(buckets, bucket, 0, 0)
-  }
 
   model.tally_is_even(all, gap, next, 0)
   model.tally_splits(all, 0, gap, next)

@@ -61,12 +61,6 @@ proof fn run_stays_inside(layout: Layout, run: Run, hashes: [u32], spot: Int) {
   require layout.fits(run)
   claim run.first <= spot < run.first + run.size
     or layout.hits(run, in_group(hashes, run.group), spot) == 0
-
-  prove every hash in in_group(hashes, run.group) {
-    run.first <= layout.spot(run, hash) < run.first + run.size
-  } by {
-    spot_is_in_the_run(layout, run, hash)
-  }
 }
 
 // The runs from `counted` on don't reach the spot, so they add nothing to it.
@@ -77,7 +71,6 @@ proof fn others_add_nothing(layout: Layout, runs: [Run], hashes: [u32], counted:
   claim layout.load(runs, hashes, spot) == layout.load(runs[..counted], hashes, spot)
 
   if runs.size > counted {
-    run_stays_inside(layout, runs[runs.size - 1], hashes, spot)
     others_add_nothing(layout, runs[..runs.size - 1], hashes, counted, spot)
   }
 }
@@ -194,7 +187,6 @@ proof fn ring_takes_a_run(plan: Plan, before: Counters, after: Counters, open: I
   claim plan.is_open(after, open, counted + 1)
 
   size = after.size()
-  unfold plan.is_in_ring(before, open, counted)
   prove every spot in open..open + size {
     after.load(place(spot, size)) == plan.layout.load(plan.runs[..counted + 1], plan.hashes, spot)
   } by {
@@ -206,8 +198,6 @@ proof fn ring_takes_a_run(plan: Plan, before: Counters, after: Counters, open: I
       place_moves_along(open, spot - open, size)
       place_moves_along(open, plan.layout.spot(run, hash) - open, size)
     }
-
-    prove plan.layout.hits_at(run, own, size, place(spot, size)) == plan.layout.hits(run, own, spot)
   }
 }
 
@@ -215,10 +205,6 @@ proof fn pages_stay_whole(first: Int, ring_size: Int) {
   require ring_size >= 1, ring_size % page_size == 0, first % page_size == 0
   claim place(first, ring_size) == first.floor_mod(ring_size)
   claim place(first, ring_size) % page_size == 0
-
-  place_moves_along(first, 0, ring_size)
-  prove first.floor_mod(ring_size)
-    == page_size * (first / page_size - first.floor_div(ring_size) * (ring_size / page_size))
 }
 
 spec fn is_cleared(before: Counters, after: Counters, first: Int) -> Bool {
@@ -235,8 +221,6 @@ proof fn ring_moves_on(plan: Plan, before: Counters, after: Counters, open: Int,
   claim plan.is_open(after, open + page_size, counted)
 
   size = after.size()
-  pages_stay_whole(open, size)
-  unfold plan.is_in_ring(before, open, counted)
   prove every spot in open + page_size..open + page_size + size {
     after.load(place(spot, size)) == plan.layout.load(plan.runs[..counted], plan.hashes, spot)
   } by {
@@ -309,9 +293,6 @@ proof fn adding_covers_more(
   model.tally_splits(all, start, middle, end)
   if coarser_size is some(size) {
     folding.gain_splits(layout.fold(size), start, all[start..], middle - start, end - start)
-    prove all[start..][..middle - start] == all[start..middle]
-    prove all[start..][..end - start] == all[start..end]
-    prove all[start..][middle - start..end - start] == all[middle..end]
   }
 }
 
@@ -367,13 +348,11 @@ proof fn page_is_complete(
   claim plan.is_closed(outcome, open + page_size)
 
   if open >= plan.start {
-    unfold plan.is_in_ring(ring, open, counted)
     prove every k in 0..size { ring.loads()[at + k] == plan.loads()[open + k] } by {
       place_moves_along(open, k, ring.size())
       others_add_nothing(plan.layout, plan.runs, plan.hashes, counted, open + k)
     }
 
-    prove ring.loads()[at..at + size] == plan.loads()[open..open + size]
     adding_covers_more(
       plan.layout,
       plan.coarser_size,

@@ -33,13 +33,6 @@ proof fn spot_is_in_the_run(layout: Layout, run: Run, hash: u32) {
   claim if hash / group_width == run.group {
     run.first <= layout.spot(run, hash) < run.first + run.size
   }
-
-  unfold layout.fits(run)
-  unfold layout.spot(run, hash)
-  if hash / group_width == run.group {
-    mul_monotonic(run.group * group_width, hash, layout.buckets)
-    mul_monotonic(hash, (run.group + 1) * group_width - 1, layout.buckets)
-  }
 }
 
 // How many of the runs put this hash in this bucket.
@@ -72,33 +65,17 @@ proof fn one_more_group(layout: Layout, earlier: [Run], runs: [Run], group: Int)
 
   claim layout.all_fit(runs), layout.takes_each_once(runs, group + 1)
 
-  unfold layout.fits(own)
-  unfold layout.fits(wrapped)
   prove every hash: u32 {
     every bucket in 0..layout.buckets {
       layout.takers(runs, hash, bucket)
         == Int(hash / group_width <= group and layout.method.bucket(hash, layout.buckets) == bucket)
     }
   } by {
-    unfold layout.spot(own, hash)
-    unfold layout.spot(wrapped, hash)
     place_moves_along(group * group_width, hash % group_width, layout.buckets)
     prove layout.takers(runs, hash, bucket)
       == layout.takers(earlier, hash, bucket)
         + Int(hash / group_width == group and layout.spot(own, hash) == bucket)
         + Int(wraps and hash / group_width == group and layout.spot(wrapped, hash) == bucket)
-  }
-}
-
-proof fn order_is_ignored(layout: Layout, unsorted: [Run], runs: [Run]) {
-  require is_permutation(runs, unsorted)
-  require layout.all_fit(unsorted), layout.takes_each_once(unsorted, group_count)
-  claim layout.all_fit(runs), layout.takes_each_once(runs, group_count)
-
-  prove every hash: u32 {
-    every bucket in 0..layout.buckets {
-      layout.takers(runs, hash, bucket) == layout.takers(unsorted, hash, bucket)
-    }
   }
 }
 
@@ -118,9 +95,6 @@ proof fn place_moves_along(spot: Int, steps: Int, ring_size: Int) {
   claim place(spot + steps, ring_size) == if ahead < ring_size { ahead } else { ahead - ring_size }
   claim place(spot, ring_size) == spot.floor_mod(ring_size)
   claim place(spot + steps, ring_size) == (spot + steps).floor_mod(ring_size)
-
-  unfold place(spot, ring_size)
-  unfold place(spot + steps, ring_size)
 }
 
 spec fn Layout.has_placed(self, run: Run, ring_size: Int, hashes: [u32], places: [u32]) -> Bool {
@@ -144,12 +118,5 @@ proof fn spot_is_placed(layout: Layout, run: Run, hash: u32, ring_size: Int) {
         == run.first.floor_mod(ring_size)
           + steps
           - if run.first.floor_mod(ring_size) + steps < ring_size { 0 } else { ring_size }
-  }
-
-  if layout.fits(run) and run.size <= ring_size and hash / group_width == run.group {
-    spot_is_in_the_run(layout, run, hash)
-    place_moves_along(run.first, steps, ring_size)
-    unfold layout.fits(run)
-    unfold layout.spot(run, hash)
   }
 }
