@@ -79,6 +79,16 @@ RandomOptions is cli.Cli { hashes as "-n --hashes N" }
 SequenceOptions is cli.Cli { hashes as "-n --hashes N", step as "--step STEP" }
 
 fn load_sample(source: Source) -> Sample {
+  claim if succeeds {
+    match source {
+      :file(_) => any hash_file.read_hashes(_, _) returned sample { identical(sample, result) }
+      :random(asked) =>
+        result is :random(size, seed) and size == asked.hashes and seed == asked.seed
+      :sequence(asked) =>
+        result is :sequence(size, step) and size == asked.hashes and step == asked.step
+    }
+  }
+
   match source {
     :file(file) => hash_file.read_hashes(file.path(), cores.count())
     :random(options) => :random(options.hashes, options.seed)
