@@ -18,13 +18,15 @@
 4. If I ask for zero buckets, I'm refused before anything is timed.
 5. The spread that I'm shown counts each of my hashes once, and each bucket, even an empty one.
 6. A line of my file that isn't a 32-bit hash is refused, and never skipped or cut down to fit.
+7. The time that I'm shown for a method and a count was measured for that method and that count.
 
 ## Other rules
 - The exit code is 2 for a wrong command line, and 1 if the hashes can't be read or the report can't
   be written.
 - One bad count refuses the whole run. Counts are reported in the order given, repeats included.
 - In a file, blank lines and spaces around a hash are ignored, and a leading zero doesn't mean octal.
-  A sample with no hashes is refused.
+  A byte-order mark is dropped at the file's start, and refused elsewhere. A sample with no hashes
+  is refused.
 - A sequence wraps around at 2^32. `--step` and `--seed` are 1 by default, and a seed always gives
   the same hashes.
 - Nothing is printed until every count's spread has been found, and no counting runs during the timing.
