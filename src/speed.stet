@@ -36,6 +36,7 @@ pub fn measure(
   }
 
   claim never uses batch.reduce_by_eights except [time_method]
+  claim never uses timing.Bench.time except [time_method, timing.run]
 
   // Each speed is from the rounds that it reports under that method's name.
   claim any timing.run(_, _) returned report {
