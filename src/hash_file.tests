@@ -70,3 +70,10 @@ test "a part that's gone by the time that it's read isn't taken for an empty one
   io.open_to_write("hashes").resize(0)
   expect read_at_span(file, spans[1], 100) fails io.Error { reason: :busy, .. }
 }
+
+// A program that splits even a small file, and prints its hashes or why it has none.
+pub fn print_hashes() -> u8 {
+  sample = read_in_parts(io.open("hashes"), 4, 100) catch e { return io.report(1, "{e}") }
+  Console.print("{hashes_of(sample)}")
+  0
+}
