@@ -9,6 +9,10 @@
 - SPEC.md doesn't say what "time per hash" covers. It's taken to be the batched loop's time on
   hashes that are already in the cache, since memory would otherwise hide the gap between the two
   fast methods. So a fixed number of the sample's hashes are timed, and all of them are counted.
+- SPEC.md doesn't say what a file that changes during the read should give. One that loses bytes that
+  are still to be read is an error, and what's appended is left out. One that's overwritten with at
+  least as many bytes isn't noticed, and may give a mix of old and new lines. The alternative is to
+  refuse any file whose modification time has moved, which would also refuse a growing log.
 
 ## What must always hold
 1. No method ever gives me a bucket that my table doesn't have, for any count from 1 to 2^32.

@@ -24,3 +24,20 @@ test "a file that's cut short at any point gives its old hashes, its new ones or
       or (cut is not none and (outcome == run_command("") or outcome == busy))
   })
 }
+
+// What such a file gives is left open, as NOTES.md says.
+test "a file whose lines move at any point causes no panic" with scenarios {
+  operation = each(1..=30)
+  scenarios.run(print_hashes, autostart: false, () => {
+    write_file("hashes", "0".repeat(39) + "\n")
+    (outcome, moved) = sim.pause_at_file_operation(
+      operation,
+      1m,
+      () => run_command(""),
+      _ => write_file("hashes", "7\n".repeat(20)),
+    )
+
+    if operation == 30 { expect moved is none }
+    expect outcome.exit_code == 0
+  })
+}

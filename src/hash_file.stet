@@ -108,7 +108,14 @@ fn read_at_span(file: io.File, own: Span, max_listed: Int) -> Part {
     }
   }
 
-  read_part(file.reader(at: own.start, max_bytes: own.size), max_listed)
+  read_part(open_span(file, own), max_listed)
+}
+
+// A reader fails if its file gets shorter, but doesn't know what was lost before it was made.
+inline fn open_span(file: io.File, own: Span) -> io.Reader {
+  input = file.reader(at: own.start, max_bytes: own.size)
+  if input.size() is some(size) and size < own.start + own.size { fail file.error(:busy) }
+  input
 }
 
 // The spans are about equal, and no line is in two of them.
@@ -121,7 +128,7 @@ fn cut_into_spans(file: io.File, parts: Int) -> List<Span> {
   size = file.size()
   var spans = List<Span>(), start: Size = 0
   for part in 1..parts {
-    end = end_of_line(file, share(size, part, parts), size)
+    end = end_of_line(file, max(start, share(size, part, parts)), size)
     spans.push(Span { start, size: end - start })
     start = end
   }
@@ -140,7 +147,7 @@ fn end_of_line(file: io.File, at: Size, size: Size) -> Size {
     }
   }
 
-  var rest = file.reader(at: at, max_bytes: size - at)
+  var rest = open_span(file, Span { start: at, size: size - at })
   loop {
     invariant every contents: List<u8> {
       if io.holds(file.name, contents) { rest.position() <= size }
