@@ -98,3 +98,18 @@ test "a file that can't be used is refused" with scenarios {
       == refusal(1, "line 2: expected a hash from 0 to 4294967295, or from 0x0 to 0xffffffff")
   })
 }
+
+test "a long sequence is reported at once, whatever its deviation" with scenarios {
+  with_tool(() => {
+    // The loads are 10^15 and 0.
+    report = run_command("-b 2 sequence -n 1000000000000000 --step 0").stdout
+    expect report.count("  1  500,000,000,000,000\n") == 3
+  })
+}
+
+test "a mean is right to its last digit" with scenarios {
+  with_tool(() => {
+    expect run_command("-b 1 sequence -n 9007199254740993").stdout
+      .contains("mean 9,007,199,254,740,993,")
+  })
+}
