@@ -87,6 +87,9 @@ pub fn run(sample: Sample, counts: [BucketCount], cores: Int) -> Survey {
   claim result.hashes == sample.hashes()
   claim every count in counts { result.has(count) }
 
+  // The plain count is slow, so it never gets more hashes than one core sorts in about a second.
+  claim before spread.measure(_, measured, _) { measured.size() < 1 << 25 }
+
   var found = Found { hashes: proof_only(sample.hashes()) }
   if sample is :sequence(size, step) and Progression.of_sequence(size, step) is some(terms) {
     for count in counts {
