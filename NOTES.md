@@ -34,8 +34,9 @@
 - A sequence wraps around at 2^32. `--step` and `--seed` are 1 by default, and a seed always gives
   the same hashes.
 - Nothing is printed until every count's spread has been found, and no counting runs during the timing.
-- The figures for the spread don't depend on the number of cores. A deviation that's on the edge
-  between two printed figures is counted again by the plain, slower way, which decides its last digit.
+- The figures for the spread don't depend on the number of cores.
+- A mean or a deviation is shown to at least three digits, and with all of its whole part. It's
+  rounded once from its exact value, and a tie goes up.
 - A sample of fewer than 2,048 hashes is repeated for timing, but not for the spread.
 - The count is never a constant to the timed code, so modulo really divides, even by a power of two.
 - A count of 2^32 doesn't fit in 32 bits, so it's timed with 64-bit arithmetic, which is slower.

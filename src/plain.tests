@@ -1,5 +1,6 @@
-// The model that the fast ways of counting are compared with, and ways to list a sample.
+// The model that the fast ways of counting are compared with, and other helpers for tests.
 import ./reduce { BucketCount, Method }
+import ./root { Root }
 import ./samples { Cursor, Sample, block_size }
 import ./totals { Totals }
 
@@ -27,4 +28,8 @@ pub fn hashes_from(sample: Sample, start: Cursor) -> List<u32> {
 
 pub fn hashes_of(sample: Sample, parts: Int = 1) -> List<u32> {
   List.filled_by(parts, part => hashes_from(sample, sample.start_part(part, parts))).flatten()
+}
+
+pub fn as_float(number: Root) -> F64 {
+  (number.square.to_float() else panic("it fits")).sqrt() / F64(number.divisor)
 }

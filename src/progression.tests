@@ -1,5 +1,5 @@
 import sim
-import ./plain { plain_totals }
+import ./plain { as_float, plain_totals }
 
 fn expect_plain_totals(size: SampleSize, step: u32, count: BucketCount) {
   terms = Progression.of_sequence(size, step) else panic("the sequence is a progression")
@@ -41,9 +41,9 @@ test "a sequence that wraps to land between its hashes is left to be counted" {
 }
 
 test "the longest sequence doesn't overflow" {
-  count = each(1, 1000, hash_space)
-  terms =
-    Progression.of_sequence(Int.max_value(), each(0, 1, 64)) else panic("it wraps onto itself")
+  (count, step) = (each(1, 1000, hash_space), u32(each(0, 1, 64)))
+  terms = Progression.of_sequence(Int.max_value(), step) else panic("it wraps onto itself")
   totals = terms.totals(each(Method.modulo, Method.multiply_shift), count)
-  expect totals.hashes == Int.max_value() and totals.spread(count).deviation >= 0.0
+  expect totals.hashes == Int.max_value()
+  expect as_float(totals.spread(count).deviation(:sequence(totals.hashes, step), count)) >= 0.0
 }

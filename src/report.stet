@@ -1,6 +1,7 @@
 // Lays out the results as text.
 import unicode
 import ./reduce { BucketCount, Method }
+import ./root { Root }
 import ./samples { Sample }
 import ./speed { Speed }
 import ./spread { Spread }
@@ -11,17 +12,18 @@ pub data Row { method: Method, speed: Speed, spread: Spread }
 pub fn section(sample: Sample, count: BucketCount, rows: [Row]) -> Text {
   header: List<Text> = ["method", "ns/hash", "noise", "min", "max", "empty", "std dev"]
   alignments = List<unicode.Align>.filled_by(header.size, i => if i == 0 { :left } else { :right })
-  heading(sample, count) + unicode.format_table([header] + rows.map(cells), alignments)
+  body = rows.map(row => cells(sample, count, row))
+  heading(sample, count) + unicode.format_table([header] + body, alignments)
 }
 
 fn heading(sample: Sample, count: BucketCount) -> Text {
   sizes = "{sample.size().with_noun("hash", "hashes")} in {count.with_noun("bucket")}"
-  mean = figure(spread.mean_load(sample, count))
-  deviation = figure(spread.random_deviation(sample, count))
+  mean = exact_figure(spread.mean_load(sample, count))
+  deviation = exact_figure(spread.random_deviation(sample, count))
   "{sizes}: mean {mean}, std dev {deviation} if random\n"
 }
 
-fn cells(row: Row) -> List<Text> {
+fn cells(sample: Sample, count: BucketCount, row: Row) -> List<Text> {
   [
     row.method.label,
     figure(row.speed.nanoseconds),
@@ -29,14 +31,22 @@ fn cells(row: Row) -> List<Text> {
     row.spread.min_load.with_commas(),
     row.spread.max_load.with_commas(),
     row.spread.empty_buckets.with_commas(),
-    figure(row.spread.deviation),
+    exact_figure(row.spread.deviation(sample, count)),
   ]
 }
 
 // Shows at least three significant digits, so that a small number never reads as zero.
-pub fn figure(number: F64) -> Text {
+fn figure(number: F64) -> Text {
   if number == 0.0 { return "0" }
   var places = 0
   while number * F64(10).powi(places) < 100.0 { places += 1 }
+  number.to_fixed(places).with_commas()
+}
+
+// Shows as many digits as `figure` does.
+fn exact_figure(number: Root) -> Text {
+  if number.square.is_zero() { return "0" }
+  var places: Size = 0
+  while number.is_below(100, places) { places += 1 }
   number.to_fixed(places).with_commas()
 }

@@ -2,22 +2,25 @@
 // This is the plain count, which says what the quicker ways in survey.stet have to report.
 part proofs/spread
 
+import big { Integer }
 import sorted/numbers
 import ./batch
 import ./model { Tally, even_tally, load, loads, occurrences, tally }
 import ./reduce { BucketCount, Method }
+import ./root { Root }
 import ./samples { Cursor, Sample, block_size }
 
-// `deviation` is the standard deviation of the loads, over all the buckets.
-pub data Spread { min_load: Int, max_load: Int, empty_buckets: Int, deviation: F64 }
+pub data Spread { min_load: Int, max_load: Int, empty_buckets: Int, sum_of_squares: i128 }
 
-// Whether these are the least and the greatest of the loads, and the number that are zero.
+// Whether these are the least and the greatest of the loads, the number that are zero, and the sum
+// of their squares.
 pub spec fn Spread.describes(self, loads: [Int]) -> Bool {
   opaque
   loads.has(@min_load)
     and loads.has(@max_load)
     and (every load in loads { @min_load <= load <= @max_load })
     and @empty_buckets == loads.count(load => load == 0)
+    and @sum_of_squares == loads.sum(load => load * load)
 }
 
 // Whether the figures are those of this tally, once the empty buckets are put back.
@@ -25,20 +28,29 @@ pub spec fn Spread.shows(self, tally: Tally, count: Int) -> Bool {
   @empty_buckets == count - tally.used_buckets
     and @min_load == (if @empty_buckets > 0 { 0 } else { tally.min_load })
     and @max_load == tally.max_load
+    and @sum_of_squares == tally.sum_of_squares
 }
 
-pub fn mean_load(sample: Sample, count: BucketCount) -> F64 { F64(sample.size()) / F64(count) }
+pub fn mean_load(sample: Sample, count: BucketCount) -> Root {
+  Root { square: Integer.from_int(sample.size()).mul_int(sample.size()), divisor: count }
+}
 
 // The deviation to expect if each hash chose its bucket at random.
-pub fn random_deviation(sample: Sample, count: BucketCount) -> F64 {
-  (mean_load(sample, count) * (1.0 - 1.0 / F64(count))).sqrt()
+pub fn random_deviation(sample: Sample, count: BucketCount) -> Root {
+  Root { square: Integer.from_int(sample.size()).mul_int(count - 1), divisor: count }
+}
+
+// The standard deviation of the loads, over all the buckets.
+pub fn Spread.deviation(self, sample: Sample, count: BucketCount) -> Root {
+  squares = Integer.from_i128(@sum_of_squares).mul_int(count)
+  Root { square: squares.sub(mean_load(sample, count).square), divisor: count }
 }
 
 pub fn measure(method: Method, sample: Sample, count: BucketCount) -> Spread {
   spec all = loads(method, sample.hashes(), count)
   claim result.describes(all)
 
-  var summary = Summary { mean: mean_load(sample, count) }
+  var summary = Summary {}
 
   // Counters take 8 bytes for each bucket, and sorting takes 4 for each hash. Use the smaller.
   if count <= sample.size() / 2 {
@@ -123,17 +135,17 @@ fn reduce_next(
 
 // Running totals over the buckets that aren't empty.
 type Summary {
-  mean: F64,
   used_buckets: Int = 0,
   min_load: Int = Int.max_value(),
   max_load: Int = 0,
-  squared_error: F64 = 0.0,
+  sum_of_squares: i128 = 0,
 }
 
 spec fn Summary.agrees_with(self, tally: Tally) -> Bool {
   @used_buckets == tally.used_buckets
     and @min_load == tally.min_load
     and @max_load == tally.max_load
+    and @sum_of_squares == tally.sum_of_squares
 }
 
 fn Summary.add_counted(edit self, all: [Int]) {
@@ -170,17 +182,16 @@ fn Summary.add(edit self, load: Int) {
   @used_buckets += 1
   @min_load = min(@min_load, load)
   @max_load = max(@max_load, load)
-  @squared_error += (F64(load) - @mean).powi(2)
+  @sum_of_squares += i128(load) * load
 }
 
 // Accounts for the empty buckets all at once, since there may be billions of them.
 fn Summary.finish(self, count: BucketCount) -> Spread {
   empty_buckets = count - @used_buckets
-  squared_error = @squared_error + F64(empty_buckets) * @mean.powi(2)
   Spread {
     min_load: if empty_buckets > 0 { 0 } else { @min_load },
     max_load: @max_load,
     empty_buckets,
-    deviation: (squared_error / F64(count)).sqrt(),
+    sum_of_squares: @sum_of_squares,
   }
 }

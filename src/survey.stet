@@ -7,7 +7,6 @@ import ./groups { Groups }
 import ./model { loads, tally }
 import ./progression { Progression }
 import ./reduce { BucketCount, Method }
-import ./report
 import ./samples { Sample }
 import ./spread { Spread }
 import ./streaming { Table }
@@ -99,7 +98,7 @@ pub fn run(sample: Sample, counts: [BucketCount], cores: Int) -> Survey {
     }
   } else {
     workers = min(min(cores, max_workers), sample.size().ceil_div(min_hashes_per_worker))
-    dense = counts.filter(count => count / max_buckets_per_hash <= sample.size())
+    dense = counts.filter(count => not is_sparse(sample, count))
     largest = dense.max() else 0
     is_worth_grouping = sample is not :grouped(_)
       and largest > max_cached_buckets
@@ -114,6 +113,10 @@ pub fn run(sample: Sample, counts: [BucketCount], cores: Int) -> Survey {
   }
 
   settle(sample, counts, found)
+}
+
+fn is_sparse(sample: Sample, count: BucketCount) -> Bool {
+  count / max_buckets_per_hash > sample.size()
 }
 
 // Whether `get` has an answer for this count.
@@ -228,7 +231,7 @@ fn folded_totals(
   coarser.totals()
 }
 
-// Turns totals into spreads, and leaves the rest to the plain count.
+// Turns totals into spreads, and leaves the sparse tables to the plain count.
 fn settle(sample: Sample, counts: [BucketCount], found: Found) -> Survey {
   proved require found.hashes == sample.hashes()
   claim result.hashes == sample.hashes(), every count in counts { result.has(count) }
@@ -248,25 +251,12 @@ fn Found.spread(self, sample: Sample, method: Method, count: BucketCount) -> Spr
   proved require @hashes == sample.hashes()
   claim result.describes(all)
 
-  if @totals.get((method, count)) is some(totals) and not is_in_doubt(totals, count) {
+  if @totals.get((method, count)) is some(totals) {
     exact = totals.spread(count)
     proof spread.tally_gives_the_spread(exact, all)
     return exact
   }
 
+  if not is_sparse(sample, count) { panic("only a sparse table is left uncounted") }
   spread.measure(method, sample, count)
-}
-
-// The plain count adds up floats, so its deviation is a little off the exact one. This says whether
-// that could change a digit of the report, as when the deviation is exactly 1.
-fn is_in_doubt(totals: Totals, count: BucketCount) -> Bool {
-  deviation = totals.spread(count).deviation
-  mean = F64(totals.hashes) / F64(count)
-
-  // Floats add whole numbers exactly, up to 2^53.
-  if totals.hashes % count == 0 and deviation.powi(2) * F64(count) < F64(1 << 52) { return false }
-
-  // It rounds the mean once, and the sum once for each bucket.
-  error = F64.epsilon() * (mean + deviation * F64(totals.used_buckets + 16))
-  error >= deviation or report.figure(deviation - error) != report.figure(deviation + error)
 }

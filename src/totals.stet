@@ -51,22 +51,11 @@ pub inline fn Totals.merge(edit self, other: Totals) {
 pub fn Totals.spread(self, count: BucketCount) -> Spread {
   claim result.shows(@tally(), count)
 
-  // The squared error is sum_of_squares - hashes² / count. Those two nearly cancel, so the whole
-  // part is subtracted in integers.
-  square = i128(@hashes) * @hashes
-  whole = @sum_of_squares - square / count
-  rest = Int(square % count)
-  squared_error = if rest == 0 {
-    F64(whole)
-  } else {
-    F64(whole - 1) + F64(count - rest) / F64(count)
-  }
-
   empty_buckets = count - @used_buckets
   Spread {
     min_load: if empty_buckets > 0 { 0 } else { @min_load },
     max_load: @max_load,
     empty_buckets,
-    deviation: (squared_error / F64(count)).sqrt(),
+    sum_of_squares: @sum_of_squares,
   }
 }

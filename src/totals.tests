@@ -1,8 +1,11 @@
-// No claim covers the deviation, which is a float.
+import ./plain { as_float }
+
+// No claim covers the deviation's formula.
 fn deviation_of(loads: [Int]) -> F64 {
   var totals = Totals {}
   for load in loads { totals.add(load) }
-  totals.spread(loads.size).deviation
+  if totals.hashes == 0 { return 0.0 }  // No sample is empty.
+  as_float(totals.spread(loads.size).deviation(:random(totals.hashes, 1), loads.size))
 }
 
 type SmallLoads = List<u16> where 1 <= it.size <= 50
