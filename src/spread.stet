@@ -51,43 +51,11 @@ pub fn measure(method: Method, sample: Sample, count: BucketCount) -> Spread {
   claim result.describes(all)
 
   var summary = Summary {}
-
-  // Counters take 8 bytes for each bucket, and sorting takes 4 for each hash. Use the smaller.
-  if count <= sample.size() / 2 {
-    summary.add_counted(count_loads(method, sample, count))
-  } else {
-    summary.add_sorted(sorted_buckets(method, sample, count), proof_only(all))
-  }
-
+  summary.add_sorted(sorted_buckets(method, sample, count), proof_only(all))
   spread = summary.finish(count)
   proof tally_gives_the_spread(spread, all)
 
   spread
-}
-
-fn count_loads(method: Method, sample: Sample, count: BucketCount) -> List<Int> {
-  claim result == loads(method, sample.hashes(), count)
-
-  var counted = List.filled(count, 0), cursor = sample.start_part(0, 1)
-  var buckets = [u32(0); block_size]
-  proof samples.parts_make_the_whole(sample, 0, 1)
-  loop {
-    invariant every bucket in 0..count {
-      counted[bucket] + load(method, sample.unread(cursor), count, bucket)
-        == load(method, sample.hashes(), count, bucket)
-    }
-
-    size = reduce_next(method, sample, count, edit cursor, edit buckets)
-    if size == 0 { return counted }
-    spec before = counted
-    for i, bucket in buckets[..size] {
-      invariant every each in 0..count {
-        counted[each] == before[each] + occurrences(buckets[..i], each)
-      }
-
-      counted[bucket] += 1
-    }
-  }
 }
 
 // Each hash's bucket, in order.
@@ -146,17 +114,6 @@ spec fn Summary.agrees_with(self, tally: Tally) -> Bool {
     and @min_load == tally.min_load
     and @max_load == tally.max_load
     and @sum_of_squares == tally.sum_of_squares
-}
-
-fn Summary.add_counted(edit self, all: [Int]) {
-  proved require @agrees_with(Tally {}), every each in all { each >= 0 }
-  claim @agrees_with(tally(all))
-
-  for i, each in all {
-    invariant @agrees_with(tally(all[..i]))
-
-    if each > 0 { @add(each) }
-  }
 }
 
 // A bucket's load is the length of its run.
