@@ -9,7 +9,9 @@ import ./report
 import ./samples { Sample, SampleSize }
 import ./speed
 import ./spread
+import ./streaming
 import ./survey { Survey }
+import ./sweep
 
 // Nothing is timed until the whole command line has been accepted, with no count of zero in it.
 claim before speed.measure(_, _, _, _) {
@@ -18,11 +20,20 @@ claim before speed.measure(_, _, _, _) {
   }
 }
 
+// Each timing is for a count that was asked for, and is given the time that was asked for.
+claim before speed.measure(_, _, count, time) {
+  any cli.read<Options>(_, _, _, _, _) returned options {
+    options.buckets.has(count) and time == options.time
+  }
+}
+
 claim never uses FineClock except [speed.measure]
 
 // No counting follows the start of the timing, which it could disturb.
 claim before survey.run(_, _, _) { speed.measure never called }
 claim never uses spread.measure except [survey.run]
+claim never uses streaming.count except [survey.run]
+claim never uses sweep.count except [survey.run]
 
 // A table of the report has a row for each method, with that method's spread for the table's count,
 // over the whole of the sample that was loaded.

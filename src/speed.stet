@@ -35,6 +35,7 @@ pub fn measure(
     methods.has(method) and any timing.inputs<Job>(_) returned made { identical(made, jobs) }
   }
 
+  claim before timing.run(options, _) { options.time_per_case == time_per_method }
   claim never uses batch.reduce_by_eights except [time_method]
   claim never uses timing.Bench.time except [time_method, timing.run]
 
@@ -86,6 +87,11 @@ fn per_hash(block: timing.Case) -> Speed {
 test "a hash's time is its share of the median round's" {
   speed = per_hash(timing.Case { name: "mask", samples_ns: [1024.0, 99_999.0, 512.0] })
   expect speed.nanoseconds == 0.5
+}
+
+test "noise is the rounds' interquartile range, as a share of their median" {
+  speed = per_hash(timing.Case { name: "mask", samples_ns: [9000.0, 90.0, 100.0, 1.0, 115.0] })
+  expect speed.noise == 0.25
 }
 
 // This covers the one link that the claims leave out: that the harness passes on the job it's
