@@ -13,6 +13,11 @@
   are still to be read is an error, and what's appended is left out. One that's overwritten with at
   least as many bytes isn't noticed, and may give a mix of old and new lines. The alternative is to
   refuse any file whose modification time has moved, which would also refuse a growing log.
+- SPEC.md sets no limit on time or memory, so no run is refused for its size. Grouping is chosen for
+  speed, and may take 12 bytes for each bucket: 2^32 hashes with an odd step of 2654435769, in 2^32
+  buckets, take 13 GB. Whole tables would take a byte for each bucket on each core, and over three
+  times as long. A line of a file is held whole, so an input with no line feeds, such as /dev/zero,
+  is read until memory runs out. The alternative there is a limit on a line's length.
 
 ## What must always hold
 1. No method ever gives me a bucket that my table doesn't have, for any count from 1 to 2^32.

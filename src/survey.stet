@@ -78,7 +78,7 @@ const max_buckets_per_pass = 1 << 22
 // A larger table than this falls out of a core's cache, so it pays to group the hashes first.
 const max_cached_buckets = 1 << 21
 
-// But with more hashes than this, the groups would take more memory than the workers' tables.
+// But the groups take 3 bytes for each hash, and a worker's table only about 1 for each bucket.
 const max_grouped_hashes_per_bucket = 4
 
 pub fn run(sample: Sample, counts: [BucketCount], cores: Int) -> Survey {

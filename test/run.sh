@@ -34,7 +34,8 @@ expect_line out "^multiply-shift $timing +0 +1 +4,293,918,720 "
 awk '/%/ && $2 < 0.002 { print "too fast to be true: " $0; exit 1 }' out
 
 # A division takes many times as long as a mask or a multiplication, so a row that shows another
-# method's time stands out.
+# method's time stands out. That takes the optimized build that --thorough gives the scripts. In the
+# quick build of a plain `stet test --scripts`, the gap can be under twofold on a busy machine.
 expect_exit 0 -t 200ms -b 1024 file hashes
 awk '/%/ { time[$1] = $2 }
   END { exit !(time["modulo"] > 2 * time["mask"] && time["modulo"] > 2 * time["multiply-shift"]) }' out ||
