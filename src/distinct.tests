@@ -15,6 +15,13 @@ test "repeats are dropped across blocks, and across workers' groups" {
   expect_each_once(hashes_of(each(listed, :grouped(Groups.of(listed, 2)))), listed)
 }
 
+test "marking keeps each hash once, at the ends of words and of the whole range too" {
+  edges: List<u32> = [0, 1, 31, 32, 63, 64, 65, 0xffff_ffc0, 0xffff_ffff]
+  hashes = edges + plain.hashes_of(:random(3000, 1))
+  listed = Sample.listed(hashes + hashes.reversed())
+  expect_each_once(by_marking(each(listed, :grouped(Groups.of(listed, 2)))), listed)
+}
+
 test "a sequence keeps each hash once" (size: u8, factor: u32) {
   sample = Sample.sequence(Int(size) + 1, factor <<% each(0, 25, 28, 31))
   expect_each_once(hashes_of(sample), sample)
