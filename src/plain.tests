@@ -17,6 +17,15 @@ pub fn plain_totals(method: Method, hashes: [u32], count: BucketCount) -> Totals
   }
 }
 
+pub fn plain_stuck_bits(hashes: [u32]) -> u32 {
+  var stuck: u32 = 0
+  for bit in 0..32 {
+    if Set.of(hashes.map(hash => (hash >> bit) & 1)).size == 1 { stuck += u32(1) << bit }
+  }
+
+  stuck
+}
+
 pub fn hashes_from(sample: Sample, start: Cursor) -> List<u32> {
   var hashes = List<u32>(), cursor = start, block = [u32(0); block_size]
   loop {
