@@ -6,10 +6,11 @@ pub const hash_space = 1 << 32
 
 pub type BucketCount = Int where 1 <= it <= hash_space
 
-pub table Method | label: Str {
-  modulo         | "modulo"
-  multiply_shift | "multiply-shift"
-  mask           | "mask"
+// A method's cost is just its rank, from the cheapest.
+pub table Method | label: Str       | cost: Int {
+  modulo         | "modulo"         | 3
+  multiply_shift | "multiply-shift" | 2
+  mask           | "mask"           | 1
 }
 
 // A method's times are found by its label.

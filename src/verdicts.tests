@@ -1,0 +1,59 @@
+import big { Integer }
+
+test "the ticket's limits" {
+  expect [limit(12, 7), limit(12, 4), limit(2, 1), limit(2, 1000)] == [25, 36, 3, 2]
+  expect limit(1_000_000, 1009) == 495_650_893
+  expect limit(hash_space, 3) == 3_074_457_352_060_709_547
+  expect limit(hash_space, hash_space) == 2_147_715_354
+}
+
+test "a limit whose exact value is whole isn't rounded down past it" {
+  expect limit(9, 2) == (36 + 5 * 6) / 2 + 2
+}
+
+test "all 2^32 hashes in one bucket, and one hash in any number" {
+  expect limit(hash_space, 1) == Int.max_value() - (1 << 31) + 3
+  expect limit(1, each(1, hash_space)) == 2
+}
+
+test "a limit is rounded down from its exact value" (distinct: DistinctCount, count: BucketCount) {
+  twice_all = Integer.from_int(distinct).mul_int(distinct - 1)
+  twice_root = twice_all.mul_int(50).mul_int(count - 1).magnitude.sqrt().to_integer()
+  division = twice_all.add(twice_root).div_rem_floor(Integer.from_int(2 * count)) else never
+  expect division.quotient.add_int(2).to_int() == limit(distinct, count)
+}
+
+test "pairs at the limit are fair, unless no method could pass it" {
+  expect [verdict(36, 36, 12), verdict(37, 36, 12)] == [:fair, :skewed]
+  expect [verdict(66, 65, 12), verdict(66, 66, 12), verdict(0, 66, 12)]
+    == [:skewed, :unknown, :unknown]
+}
+
+// The pairs are modulo's, multiply-shift's and the mask's. The limit is 10.
+fn advice_for(pairs: [Int], distinct: DistinctCount = 100) -> Advice {
+  advice(List.filled_by(pairs.size, i => {
+    Row {
+      method: Method.all[i],
+      pairs: pairs[i],
+      max_load: 2,
+      verdict: verdict(pairs[i], 10, distinct),
+    }
+  }))
+}
+
+test "the cheapest fair method is chosen, even if another has fewer pairs" {
+  expect advice_for([10, 1, 10]) == :use(:mask)
+  expect advice_for([1, 10]) == :use(:multiply_shift)
+  expect advice_for([11, 10, 11]) == :use(:multiply_shift)
+  expect advice_for([10, 11]) == :use(:modulo)
+}
+
+test "if none is fair, the one with the fewest pairs is named, and the cheapest on a tie" {
+  expect advice_for([11, 12]) == :least_skewed(:modulo)
+  expect advice_for([12, 11, 12]) == :least_skewed(:multiply_shift)
+  expect advice_for([11, 11]) == :least_skewed(:multiply_shift)
+  expect advice_for([11, 12, 11]) == :least_skewed(:mask)
+  expect advice_for([11, 11, 11]) == :least_skewed(:mask)
+}
+
+test "unknown verdicts name no method" { expect advice_for([0, 10], distinct: 5) == :too_few }
