@@ -3,6 +3,7 @@ import cli
 import cores
 import io
 import ./hash_file
+import ./judge
 import ./model { loads }
 import ./reduce { BucketCount }
 import ./report
@@ -23,7 +24,7 @@ claim before speed.measure(_, _, _, _) {
 // Each timing is for a count that was asked for, and is given the time that was asked for.
 claim before speed.measure(_, _, count, time) {
   any cli.read<Options>(_, _, _, _, _) returned options {
-    options.buckets.has(count) and time == options.time
+    options.buckets.has(count) and time == (options.time else default_time)
   }
 }
 
@@ -58,12 +59,17 @@ claim before report.section(sample, count, rows) {
 
 // Compares modulo, multiply-shift and mask as ways to map 32-bit hashes onto buckets.
 data Options {
-  buckets: List<BucketCount>,   // a bucket count to try
-  time: TimePerMethod = 500ms,  // how long to time each method for each count
+  buckets: List<BucketCount>,  // a bucket count to try
+  time: TimePerMethod?,  // how long to time each method for each count (500ms by default)
+  judge: Bool,  // time nothing, and say which method to use for each count, or exit with 3
   source: Source,
-} where buckets.size > 0, "--buckets is needed"
+}
+  where buckets.size > 0, "--buckets is needed",
+    not judge or time is none, "--time can't be given with --judge"
 
 type TimePerMethod = Duration where it > 0s, "must be more than zero"
+
+const default_time = 500ms
 
 type Source =
   | file(file: cli.FileOrDash)  // read a hash from each line, in decimal or as 0x hexadecimal
@@ -120,17 +126,31 @@ fn compare_methods(
   })
 }
 
+fn report_lost_output(problem: io.Error) -> u8 {
+  io.report(1, "hashbench: the report is incomplete: {problem}")
+}
+
+fn print_judgement(sample: Sample, counts: [BucketCount]) -> u8 {
+  judgement = judge.run(sample, counts, cores.count())
+  io.write_stdout(report.judgement(sample.size(), judgement)) catch e {
+    return report_lost_output(e)
+  }
+
+  if judgement.has_a_method_for_each_count() { 0 } else { 3 }
+}
+
 fn main() -> u8 {
   options = cli.read<Options>("hashbench") catch e { return cli.report(e) }
   sample = load_sample(options.source) catch e { return io.report(1, "hashbench: {e}") }
+  if options.judge { return print_judgement(sample, options.buckets) }
 
   // All the counting comes first, so that it can't disturb the timing.
   spreads = survey.run(sample, options.buckets, cores.count())
   for index, count in options.buckets {
-    rows = compare_methods(sample, spreads, count, options.time)
+    rows = compare_methods(sample, spreads, count, options.time else default_time)
     gap = if index > 0 { "\n" } else { "" }
     io.write_stdout(gap + report.section(sample, count, rows)) catch e {
-      return io.report(1, "hashbench: the report is incomplete: {e}")
+      return report_lost_output(e)
     }
   }
 

@@ -113,3 +113,180 @@ test "a mean is right to its last digit" with scenarios {
       .contains("mean 9,007,199,254,740,993,")
   })
 }
+
+test "--judge counts a hash once, however it's written" with scenarios {
+  with_tool(() => {
+    stdout = """
+      16 hashes, 12 distinct, stuck bits 0xffffff87
+
+      7 buckets: limit 25 pairs
+      method          pairs  max  probes  verdict
+      modulo              5    2    1.42  fair
+      multiply-shift     66   12    6.50  skewed
+      use modulo
+
+      """
+    input = "8\n16\n24\n32\n40\n48\n56\n64\n72\n80\n88\n96\n0x8\n008\n\n 8 \n0x10\n"
+    expect run_command("--judge -b 7 file -", input: input) == CommandResult { stdout }
+  })
+}
+
+test "--judge exits with 3 if any count has no fair method" with scenarios {
+  with_tool(() => {
+    stdout = """
+      1,000,000 hashes, 1,000,000 distinct, stuck bits 0x00000fff
+
+      1,009 buckets: limit 495,650,893 pairs
+      method                pairs    max  probes  verdict
+      modulo          495,040,176    992     496  fair
+      multiply-shift  519,008,738  1,040     520  skewed
+      use modulo
+
+      1,000 buckets: limit 500,111,249 pairs
+      method                  pairs    max  probes  verdict
+      modulo          3,999,500,000  8,000   4,001  skewed
+      multiply-shift    523,667,407  1,049     525  skewed
+      none is fair, multiply-shift is the least skewed
+
+      1,024 buckets: limit 488,391,195 pairs
+      method                    pairs        max   probes  verdict
+      modulo          499,999,500,000  1,000,000  500,001  skewed
+      multiply-shift      511,370,976      1,024      512  skewed
+      mask            499,999,500,000  1,000,000  500,001  skewed
+      none is fair, multiply-shift is the least skewed
+
+      """
+    expect run_command("--judge -b 1009 -b 1000 -b 1024 sequence --step 4096")
+      == CommandResult { exit_code: 3, stdout }
+  })
+}
+
+test "--judge calls pairs at the limit fair, and one more skewed" with scenarios {
+  with_tool(() => {
+    stdout = """
+      12 hashes, 12 distinct, stuck bits 0x3fffffc0
+
+      4 buckets: limit 36 pairs
+      method          pairs  max  probes  verdict
+      modulo             37    9    4.08  skewed
+      multiply-shift     36    9    4.00  fair
+      mask               37    9    4.08  skewed
+      use multiply-shift
+
+      """
+    input = "0x00000000\n0x00000004\n0x00000008\n0x0000000c\n0x00000010\n0x00000014\n"
+      + "0x00000018\n0x0000001c\n0x00000020\n0x40000025\n0x80000029\n0xc000002e\n"
+    expect run_command("--judge -b 4 file -", input: input) == CommandResult { stdout }
+  })
+}
+
+test "--judge cuts a long sequence short, and may follow the source" with scenarios {
+  with_tool(() => {
+    stdout = """
+      1,000,000,000,000,000 hashes, 4,096 distinct, stuck bits 0x000fffff
+
+      4,096 buckets: limit 2,275 pairs
+      method              pairs    max  probes  verdict
+      modulo          8,386,560  4,096   2,049  skewed
+      multiply-shift          0      1    1.00  fair
+      mask            8,386,560  4,096   2,049  skewed
+      use multiply-shift
+
+      4,294,967,296 buckets: limit 2 pairs
+      method          pairs  max  probes  verdict
+      modulo              0    1    1.00  fair
+      multiply-shift      0    1    1.00  fair
+      mask                0    1    1.00  fair
+      use mask
+
+      """
+    expect run_command("-b 4096 -b 4294967296 sequence -n 1000000000000000 --step 3145728 --judge")
+      == CommandResult { stdout }
+  })
+}
+
+test "--judge gives no verdict if no method could fail" with scenarios {
+  with_tool(() => {
+    stdout = """
+      3 hashes, 2 distinct, stuck bits 0xfffffffd
+
+      1 bucket: limit 3 pairs
+      method          pairs  max  probes  verdict
+      modulo              1    2    1.50  unknown
+      multiply-shift      1    2    1.50  unknown
+      mask                1    2    1.50  unknown
+      too few hashes or buckets to judge
+
+      1,000 buckets: limit 2 pairs
+      method          pairs  max  probes  verdict
+      modulo              0    1    1.00  unknown
+      multiply-shift      1    2    1.50  unknown
+      too few hashes or buckets to judge
+
+      """
+    input = "5\n5\n7\n"
+    expect run_command("--judge -b 1 -b 1000 file -", input: input)
+      == CommandResult { exit_code: 3, stdout }
+  })
+}
+
+test "--judge is exact for all 2^32 hashes" with scenarios {
+  with_tool(() => {
+    stdout = """
+      5,000,000,000 hashes, 4,294,967,296 distinct, stuck bits 0x00000000
+
+      3 buckets: limit 3,074,457,352,060,709,547 pairs
+      method                              pairs            max       probes  verdict
+      modulo          3,074,457,343,470,774,955  1,431,655,766  715,827,883  fair
+      multiply-shift  3,074,457,343,470,774,955  1,431,655,766  715,827,883  fair
+      use multiply-shift
+
+      4,294,967,296 buckets: limit 2,147,715,354 pairs
+      method          pairs  max  probes  verdict
+      modulo              0    1    1.00  fair
+      multiply-shift      0    1    1.00  fair
+      mask                0    1    1.00  fair
+      use mask
+
+      """
+    expect run_command("--judge -b 3 -b 4294967296 sequence -n 5000000000")
+      == CommandResult { stdout }
+  })
+}
+
+test "--judge takes one hash, and all 2^32 in one bucket" with scenarios {
+  with_tool(() => {
+    expect run_command("--judge -b 2 file -", input: "0xAB").stdout
+      .starts_with("1 hash, 1 distinct, stuck bits 0xffffffff\n\n2 buckets: limit 2 pairs\n")
+    expect run_command("--judge -b 1 sequence -n 9223372036854775807").stdout
+      .contains("  9,223,372,034,707,292,160  4,294,967,296  2,147,483,649  unknown\n")
+  })
+}
+
+test "--judge refuses --time, and all that a report does" with scenarios {
+  with_tool(() => {
+    for time in ["--time 500ms", "-t 1s"] {
+      expect run_command("--judge -b 8 {time} random")
+        == refusal(2, "--time can't be given with --judge (see --help)")
+    }
+
+    for line in [
+      "random", "-b 0 random", "-b 4 -t 0s random", "-b 4 file lost", "-b 4 file empty",
+    ] {
+      expect run_command("--judge {line}") == run_command(line)
+    }
+
+    expect run_command("--judge -b 8 file -", input: "1\n1\n4294967296\n")
+      == refusal(1, "line 3: expected a hash from 0 to 4294967295, or from 0x0 to 0xffffffff")
+  })
+}
+
+test "repeats count in the spread, but not in a judgement" with scenarios {
+  with_tool(() => {
+    expect run_command("-b 2 file -", input: "5\n5\n5").stdout.contains("0%    0    3      1")
+
+    once = run_command("--judge -b 3 -b 4 file -", input: "1\n2\n3\n4\n8\n12")
+    again = run_command("--judge -b 3 -b 4 file -", input: "12\n8\n8\n1\n4\n3\n2\n1")
+    expect again == CommandResult { ..once, stdout: once.stdout.replace("6 hashes", "8 hashes") }
+  })
+}

@@ -1,10 +1,13 @@
 // Lays out the results as text.
+import big { Integer }
 import unicode
+import ./judge { Judgement, Section }
 import ./reduce { BucketCount, Method }
 import ./root { Root }
-import ./samples { Sample }
+import ./samples { Sample, SampleSize }
 import ./speed { Speed }
 import ./spread { Spread }
+import ./verdicts { Advice, DistinctCount }
 
 pub data Row { method: Method, speed: Speed, spread: Spread }
 
@@ -33,6 +36,41 @@ fn cells(sample: Sample, count: BucketCount, row: Row) -> List<Text> {
     row.spread.empty_buckets.with_commas(),
     exact_figure(row.spread.deviation(sample, count)),
   ]
+}
+
+// All that --judge prints.
+pub fn judgement(size: SampleSize, found: Judgement) -> Text {
+  sizes = "{size.with_noun("hash", "hashes")}, {found.distinct.with_commas()} distinct"
+  sections = found.sections.map(each => judged_section(found.distinct, each))
+  "{sizes}, stuck bits 0x{found.stuck_bits.hex(8)}\n\n{sections.join("\n")}"
+}
+
+fn judged_section(distinct: DistinctCount, judged: Section) -> Text {
+  header: List<Text> = ["method", "pairs", "max", "probes", "verdict"]
+  body = judged.rows.map(row => judged_cells(distinct, row))
+  "{judged.count.with_noun("bucket")}: limit {judged.limit.with_commas()} pairs\n"
+    + unicode.format_table([header] + body, [:left, :right, :right, :right, :left])
+    + advice_line(judged.advice)
+}
+
+fn judged_cells(distinct: DistinctCount, row: verdicts.Row) -> List<Text> {
+  // With all 2^32 hashes in one bucket, this sum doesn't fit in an Int.
+  all_probes = Integer.from_int(row.pairs).add_int(distinct)
+  [
+    row.method.label,
+    row.pairs.with_commas(),
+    row.max_load.with_commas(),
+    exact_figure(Root { square: all_probes.pow(2), divisor: distinct }),
+    row.verdict.name,
+  ]
+}
+
+fn advice_line(advice: Advice) -> Text {
+  match advice {
+    :use(method) => "use {method.label}\n"
+    :least_skewed(method) => "none is fair, {method.label} is the least skewed\n"
+    :too_few => "too few hashes or buckets to judge\n"
+  }
 }
 
 // Shows at least three significant digits, so that a small number never reads as zero.

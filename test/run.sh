@@ -54,7 +54,14 @@ if [ -w /dev/full ]; then
   "$PROGRAM" -t 1ms -b 3 file hashes > /dev/full 2> err || code=$?
   test "$code" = 1
   expect_line err 'the report is incomplete'
+
+  # Lost output outranks the 3 of a judgement that names no method.
+  code=0
+  "$PROGRAM" --judge -b 1 file hashes > /dev/full 2> err || code=$?
+  test "$code" = 1
+  expect_line err 'the report is incomplete'
 fi
 
 expect_exit 0 --help
 expect_line out usage
+expect_line out '500ms by default'
