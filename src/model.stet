@@ -38,6 +38,17 @@ pub proof fn order_is_ignored(method: Method, a: [u32], b: [u32], count: BucketC
   claim loads(method, a, count) == loads(method, b, count)
 }
 
+// Each value that's among the hashes, just once.
+pub spec fn without_repeats(hashes: [u32]) -> [u32] {
+  opaque
+
+  claim every hash: u32 { result.count_of(hash) == Int(hashes.has(hash)) }
+
+  last = hashes.last() else return []
+  earlier = hashes[..hashes.size - 1]
+  if earlier.has(last) { without_repeats(earlier) } else { without_repeats(earlier) + [last] }
+}
+
 pub spec fn occurrences(buckets: [u32], bucket: Int) -> Int {
   buckets.count(each => each == bucket)
 }

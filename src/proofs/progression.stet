@@ -153,7 +153,7 @@ proof fn term_is_a_multiple(all: Progression, index: Int) {
 }
 
 // This is Euclid's argument: if some steps come back to bucket 0, so do `count % steps` of them.
-proof fn no_shorter_period(step: Int, count: BucketCount, steps: Int, turns: Int) {
+pub proof fn no_shorter_period(step: Int, count: BucketCount, steps: Int, turns: Int) {
   require 1 <= step <= Int.max_value(), steps >= 1, steps * step == turns * count
   decreases steps
   claim steps * count.gcd(step) >= count
