@@ -49,6 +49,15 @@ pub spec fn without_repeats(hashes: [u32]) -> [u32] {
   if earlier.has(last) { without_repeats(earlier) } else { without_repeats(earlier) + [last] }
 }
 
+// Whether `bits` has just those bits that are the same in every hash.
+pub spec fn are_stuck(bits: u32, hashes: [u32]) -> Bool {
+  every bit in 0..32 {
+    has_bit32(bits, bit)
+      == ((every hash in hashes { has_bit32(hash, bit) })
+        or (every hash in hashes { not has_bit32(hash, bit) }))
+  }
+}
+
 pub spec fn occurrences(buckets: [u32], bucket: Int) -> Int {
   buckets.count(each => each == bucket)
 }
