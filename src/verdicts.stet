@@ -8,9 +8,53 @@ pub type Advice = use(Method) | least_skewed(Method) | too_few
 
 pub data Row { method: Method, pairs: Int, max_load: Int, verdict: Verdict }
 
+// Whether `pairs` is at most (T + 5√(T(n − 1))) / n, where T is D(D − 1) / 2.
+spec fn is_within_chance(pairs: Int, distinct: Int, count: Int) -> Bool {
+  all = distinct * (distinct - 1) / 2
+  excess = pairs * count - all
+  excess <= 0 or excess * excess <= 25 * all * (count - 1)
+}
+
+// Whether this is that amount, rounded down, plus 2.
+pub spec fn is_limit(limit: Int, distinct: Int, count: Int) -> Bool {
+  is_within_chance(limit - 2, distinct, count) and not is_within_chance(limit - 1, distinct, count)
+}
+
+pub spec fn Row.has_its_verdict(self, limit: Int, distinct: Int) -> Bool {
+  could_fail = limit < distinct * (distinct - 1) / 2
+  match @verdict {
+    :fair => could_fail and @pairs <= limit
+    :skewed => could_fail and @pairs > limit
+    :unknown => not could_fail
+  }
+}
+
+spec fn is_as_cheap(method: Method, other: Method) -> Bool {
+  method == other or method is :mask or other is :modulo
+}
+
+pub spec fn Advice.follows_from(self, rows: [Row]) -> Bool {
+  is_known = every row in rows { row.verdict is not :unknown }
+  match self {
+    :use(method) => is_known
+      and (any row in rows { row.method == method and row.verdict is :fair })
+      and every row in rows { row.verdict is :skewed or is_as_cheap(method, row.method) }
+    :least_skewed(method) => any least in rows {
+      least.method == method and every row in rows {
+        row.verdict is :skewed
+          and (least.pairs < row.pairs
+            or (least.pairs == row.pairs and is_as_cheap(method, row.method)))
+      }
+    }
+    :too_few => not is_known
+  }
+}
+
 // With T pairs in all and n buckets, chance has T / n of them share a bucket, with a std dev of
 // √(T(n − 1)) / n. The limit is five of those above the mean, plus 2.
 pub fn limit(distinct: DistinctCount, count: BucketCount) -> Int {
+  claim is_limit(result, distinct, count)
+
   all = all_pairs(distinct)
   Int((all + square_root(25 * all * (count - 1))) / count) + 2
 }
@@ -20,9 +64,12 @@ fn all_pairs(distinct: DistinctCount) -> i128 { i128(distinct) * (distinct - 1) 
 // Rounded down. A float has too few digits for the largest limits.
 fn square_root(square: i128) -> i128 {
   require 0 <= square < 1 << 100
+  claim result >= 0 and result * result <= square < (result + 1) * (result + 1)
 
   var low: i128 = 0, high: i128 = 1 << 50
   while high - low > 1 {
+    invariant 0 <= low < high, low * low <= square < high * high
+
     middle = (low + high) / 2
     if middle * middle <= square { low = middle } else { high = middle }
   }
@@ -36,6 +83,7 @@ pub fn verdict(pairs: Int, limit: Int, distinct: DistinctCount) -> Verdict {
 
 pub fn advice(rows: [Row]) -> Advice {
   require rows.size >= 1
+  claim result.follows_from(rows)
 
   if rows.any(row => row.verdict is :unknown) { return :too_few }
   fair = rows.filter(row => row.verdict is :fair)
