@@ -1,6 +1,9 @@
 // Judges each method for each count, by the spread of a sample's distinct hashes.
+part proofs/judge
+
 import ./distinct
-import ./reduce { BucketCount }
+import ./model { are_stuck, loads, without_repeats }
+import ./reduce { BucketCount, Method }
 import ./samples { Sample }
 import ./spread { Spread }
 import ./stuck
@@ -12,22 +15,61 @@ pub data Judgement { distinct: DistinctCount, stuck_bits: u32, sections: List<Se
 
 pub data Section { count: BucketCount, limit: Int, rows: List<Row>, advice: Advice }
 
+// Whether this is the right judgement of the hashes, which may have repeats.
+pub spec fn Judgement.is_for(self, hashes: [u32], counts: [BucketCount]) -> Bool {
+  @distinct == without_repeats(hashes).size
+    and are_stuck(@stuck_bits, hashes)
+    and @sections.size == counts.size
+    and every i, each in @sections { each.is_for(without_repeats(hashes), counts[i]) }
+}
+
+spec fn Section.is_for(self, hashes: [u32], count: BucketCount) -> Bool {
+  @count == count
+    and verdicts.is_limit(@limit, hashes.size, count)
+    and @rows.map(row => row.method) == reduce.methods_for(count)
+    and @advice.follows_from(@rows)
+    and every row in @rows {
+      row.pairs == model.pairs(row.method, hashes, count)
+        and is_greatest(row.max_load, loads(row.method, hashes, count))
+        and row.has_its_verdict(@limit, hashes.size)
+    }
+}
+
+spec fn is_greatest(max_load: Int, loads: [Int]) -> Bool {
+  loads.has(max_load) and every load in loads { load <= max_load }
+}
+
 pub fn run(sample: Sample, counts: [BucketCount], cores: Int) -> Judgement {
   require cores >= 1
+  claim result.is_for(sample.hashes(), counts)
 
   hashes = distinct.hashes_of(sample)
+  proof samples.has_its_size(hashes)
   spreads = survey.run(hashes, counts, cores)
-  Judgement {
+  judgement = Judgement {
     distinct: hashes.size(),
     stuck_bits: stuck.bits_of(hashes),
     sections: counts.map(count => section(spreads, hashes.size(), count)),
   }
+
+  proof same_values_stick_alike(judgement.stuck_bits, hashes.hashes(), sample.hashes())
+  prove every i, each in judgement.sections {
+    each.is_for(without_repeats(sample.hashes()), counts[i])
+  } by {
+    section_ignores_order(each, hashes.hashes(), without_repeats(sample.hashes()), counts[i])
+  }
+
+  judgement
 }
 
 fn section(spreads: Survey, size: DistinctCount, count: BucketCount) -> Section {
+  proved require size == spreads.hashes.size
+  claim result.is_for(spreads.hashes, count)
+
   limit = verdicts.limit(size, count)
   rows = reduce.methods_for(count).map(method => {
     found = spreads.get(method, count)
+    proof model.squares_give_the_pairs(method, spreads.hashes, count)
     pairs = pairs_in(found, size)
     Row { method, pairs, max_load: found.max_load, verdict: verdicts.verdict(pairs, limit, size) }
   })

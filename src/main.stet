@@ -4,7 +4,7 @@ import cores
 import io
 import ./hash_file
 import ./judge
-import ./model { loads }
+import ./model { loads, pairs, without_repeats }
 import ./reduce { BucketCount }
 import ./report
 import ./samples { Sample, SampleSize }
@@ -26,6 +26,11 @@ claim before speed.measure(_, _, count, time) {
   any cli.read<Options>(_, _, _, _, _) returned options {
     options.buckets.has(count) and time == (options.time else default_time)
   }
+}
+
+// --judge times nothing.
+claim before speed.measure(_, _, _, _) {
+  any cli.read<Options>(_, _, _, _, _) returned options { not options.judge }
 }
 
 claim never uses FineClock except [speed.measure]
@@ -54,6 +59,26 @@ claim before report.section(sample, count, rows) {
       and methods.size == rows.size
       and speeds.size == rows.size
       and every i, row in rows { row.method == methods[i] and identical(row.speed, speeds[i]) }
+  }
+}
+
+// A judgement is of the whole sample that was loaded, for the counts that were asked for, in order.
+claim before report.judgement(size, found) {
+  any cli.read<Options>(_, _, _, _, _) returned options {
+    any load_sample(_) returned sample {
+      size == sample.size() and found.is_for(sample.hashes(), options.buckets)
+    }
+  }
+}
+
+// No method is recommended that puts more pairs of the distinct hashes together than the limit.
+claim before report.judgement(_, found) {
+  any load_sample(_) returned sample {
+    every section in found.sections {
+      if section.advice is :use(method) {
+        pairs(method, without_repeats(sample.hashes()), section.count) <= section.limit
+      }
+    }
   }
 }
 
@@ -131,6 +156,13 @@ fn report_lost_output(problem: io.Error) -> u8 {
 }
 
 fn print_judgement(sample: Sample, counts: [BucketCount]) -> u8 {
+  // A script only sees success once it's been told a method to use for every count.
+  claim if result == 0 {
+    (io.write_stdout returned _) and any report.judgement(_, found) returned _ {
+      every section in found.sections { section.advice is :use(_) }
+    }
+  }
+
   judgement = judge.run(sample, counts, cores.count())
   io.write_stdout(report.judgement(sample.size(), judgement)) catch e {
     return report_lost_output(e)

@@ -38,6 +38,27 @@ pub proof fn order_is_ignored(method: Method, a: [u32], b: [u32], count: BucketC
   claim loads(method, a, count) == loads(method, b, count)
 }
 
+// How many pairs of the hashes share a bucket. Each pair is counted at its later hash.
+pub spec fn pairs(method: Method, hashes: [u32], count: BucketCount) -> Int {
+  last = hashes.last() else return 0
+  earlier = hashes[..hashes.size - 1]
+  pairs(method, earlier, count) + load(method, earlier, count, method.bucket(last, count))
+}
+
+pub proof fn squares_give_the_pairs(method: Method, hashes: [u32], count: BucketCount) {
+  decreases hashes.size
+  claim loads(method, hashes, count).sum(load => load * load)
+    == hashes.size + 2 * pairs(method, hashes, count)
+
+  if hashes.size > 0 {
+    earlier = hashes[..hashes.size - 1]
+    bucket = Int(method.bucket(hashes[hashes.size - 1], count))
+    before = loads(method, earlier, count)
+    squares_give_the_pairs(method, earlier, count)
+    prove loads(method, hashes, count) == before.with_item_at(bucket, before[bucket] + 1)
+  }
+}
+
 // Each value that's among the hashes, just once.
 pub spec fn without_repeats(hashes: [u32]) -> [u32] {
   opaque

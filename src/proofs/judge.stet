@@ -1,0 +1,21 @@
+// Why a judgement depends only on which values a sample has.
+part of judge
+
+proof fn same_values_stick_alike(bits: u32, hashes: [u32], others: [u32]) {
+  require are_stuck(bits, hashes), every hash: u32 { hashes.has(hash) == others.has(hash) }
+  claim are_stuck(bits, others)
+}
+
+proof fn section_ignores_order(section: Section, hashes: [u32], others: [u32], count: BucketCount) {
+  require section.is_for(hashes, count), is_permutation(hashes, others)
+  claim section.is_for(others, count)
+
+  prove every method: Method {
+    loads(method, hashes, count) == loads(method, others, count)
+      and model.pairs(method, hashes, count) == model.pairs(method, others, count)
+  } by {
+    model.order_is_ignored(method, hashes, others, count)
+    model.squares_give_the_pairs(method, hashes, count)
+    model.squares_give_the_pairs(method, others, count)
+  }
+}
