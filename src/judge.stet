@@ -39,6 +39,28 @@ spec fn is_greatest(max_load: Int, loads: [Int]) -> Bool {
   loads.has(max_load) and every load in loads { load <= max_load }
 }
 
+// Samples with the same values have just one right judgement, whatever their order and repeats.
+pub proof fn repeats_and_order_change_nothing(
+  a: Judgement,
+  b: Judgement,
+  hashes: [u32],
+  others: [u32],
+  counts: [BucketCount],
+) {
+  require every hash: u32 { hashes.has(hash) == others.has(hash) }
+  require a.is_for(hashes, counts), b.is_for(others, counts)
+  claim a == b
+
+  (once, others_once) = (without_repeats(hashes), without_repeats(others))
+  prove is_permutation(once, others_once)
+  same_values_stick_alike(a.stuck_bits, hashes, others)
+  same_bits_are_equal(a.stuck_bits, b.stuck_bits)
+  prove every i, count in counts { a.sections[i] == b.sections[i] } by {
+    section_ignores_order(a.sections[i], once, others_once, count)
+    one_section_is_right(a.sections[i], b.sections[i], others_once, count)
+  }
+}
+
 pub fn run(sample: Sample, counts: [BucketCount], cores: Int) -> Judgement {
   require cores >= 1
   claim result.is_for(sample.hashes(), counts)

@@ -20,6 +20,11 @@ pub spec fn is_limit(limit: Int, distinct: Int, count: Int) -> Bool {
   is_within_chance(limit - 2, distinct, count) and not is_within_chance(limit - 1, distinct, count)
 }
 
+pub proof fn one_limit_is_right(a: Int, b: Int, distinct: Int, count: BucketCount) {
+  require is_limit(a, distinct, count), is_limit(b, distinct, count)
+  claim a == b
+}
+
 pub spec fn Row.has_its_verdict(self, limit: Int, distinct: Int) -> Bool {
   could_fail = limit < distinct * (distinct - 1) / 2
   match @verdict {
@@ -48,6 +53,11 @@ pub spec fn Advice.follows_from(self, rows: [Row]) -> Bool {
     }
     :too_few => not is_known
   }
+}
+
+pub proof fn one_advice_is_right(a: Advice, b: Advice, rows: [Row]) {
+  require a.follows_from(rows), b.follows_from(rows)
+  claim a == b
 }
 
 // With T pairs in all and n buckets, chance has T / n of them share a bucket, with a std dev of
