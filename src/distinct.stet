@@ -32,7 +32,6 @@ fn period(step: u32) -> Int { hash_space / hash_space.gcd(step) }
 fn by_sorting(sample: Sample) -> Sample {
   claim has_each_once(result.hashes(), sample.hashes())
 
-  proof samples.parts_make_the_whole(sample, 0, 1)
   var all = List<u32>(), cursor = sample.start_part(0, 1), block = [u32(0); block_size]
   all.reserve(sample.size())
   loop {
@@ -53,7 +52,6 @@ fn by_sorting(sample: Sample) -> Sample {
 fn by_marking(sample: Sample) -> Sample {
   claim has_each_once(result.hashes(), sample.hashes())
 
-  proof samples.parts_make_the_whole(sample, 0, 1)
   var marks = List.filled(hash_space / 64, u64(0))
   var grouper = Grouper.new(sample.size(), sample.size().ceil_div(block_size))
   var cursor = sample.start_part(0, 1), block = [u32(0); block_size]
@@ -81,8 +79,6 @@ fn mark_new(hashes: [u32], edit marks: [u64]) -> List<u32> {
   var fresh = List<u32>()
   fresh.reserve(hashes.size)
   for i, hash in hashes {
-    invariant has_marked(hashes[..i], old marks, marks, fresh)
-
     if hashes.get(i + mark_ahead) is some(later) { marks.prefetch(later / 64) }
 
     bit = u64(1) << (hash % 64)

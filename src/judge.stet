@@ -54,7 +54,6 @@ pub proof fn repeats_and_order_change_nothing(
   (once, others_once) = (without_repeats(hashes), without_repeats(others))
   prove is_permutation(once, others_once)
   same_values_stick_alike(a.stuck_bits, hashes, others)
-  same_bits_are_equal(a.stuck_bits, b.stuck_bits)
   prove every i, count in counts { a.sections[i] == b.sections[i] } by {
     section_ignores_order(a.sections[i], once, others_once, count)
     one_section_is_right(a.sections[i], b.sections[i], others_once, count)

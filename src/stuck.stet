@@ -14,7 +14,6 @@ pub fn bits_of(sample: Sample) -> u32 {
 fn by_reading(sample: Sample) -> u32 {
   claim are_stuck(result, sample.hashes())
 
-  proof samples.parts_make_the_whole(sample, 0, 1)
   var ones = u32.max_value(), zeros = u32.max_value()
   var cursor = sample.start_part(0, 1), block = [u32(0); block_size]
   spec var seen: [u32] = []
@@ -30,7 +29,6 @@ fn by_reading(sample: Sample) -> u32 {
     for i, hash in block[..size] {
       invariant are_shared(ones, zeros, seen + block[..i])
 
-      proof one_more_hash(ones, zeros, seen + block[..i], hash)
       (ones, zeros) = (ones & hash, zeros & ~hash)
     }
 

@@ -55,11 +55,6 @@ pub spec fn Advice.follows_from(self, rows: [Row]) -> Bool {
   }
 }
 
-pub proof fn one_advice_is_right(a: Advice, b: Advice, rows: [Row]) {
-  require a.follows_from(rows), b.follows_from(rows)
-  claim a == b
-}
-
 // With T pairs in all and n buckets, chance has T / n of them share a bucket, with a std dev of
 // √(T(n − 1)) / n. The limit is five of those above the mean, plus 2.
 pub fn limit(distinct: DistinctCount, count: BucketCount) -> Int {
@@ -78,6 +73,7 @@ fn square_root(square: i128) -> i128 {
 
   var low: i128 = 0, high: i128 = 1 << 50
   while high - low > 1 {
+    // The root is at least `low`, and below `high`.
     invariant 0 <= low < high, low * low <= square < high * high
 
     middle = (low + high) / 2

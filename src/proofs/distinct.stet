@@ -36,7 +36,6 @@ proof fn one_period_has_each_once(size: Int, step: u32, period: Int) {
 
   common = hash_space.gcd(step)
   prove period * common == hash_space and period >= 1
-  prove period * step == step / common * hash_space
   prove every j in 0..kept.size {
     every i in 0..j { kept[i] != kept[j] }
   } by {
@@ -66,17 +65,11 @@ proof fn no_early_repeat(step: u32, period: Int, i: Int, j: Int) {
   }
 }
 
-proof fn gcd_with_zero(number: reduce.BucketCount) {
-  claim number.gcd(0) == number
-
-  prove number.gcd(0) % number == 0
-}
+proof fn gcd_with_zero(number: reduce.BucketCount) { claim number.gcd(0) == number }
 
 proof fn repeats_after(step: u32, period: Int, turns: Int, index: Int) {
   require period >= 1, index >= 0, period * step == turns * hash_space
   claim index * step % hash_space == index % period * step % hash_space
-
-  prove index * step == index % period * step + index / period * turns * hash_space
 }
 
 spec fn is_marked(marks: [u64], hash: u32) -> Bool {

@@ -16,13 +16,7 @@ proof fn section_ignores_order(section: Section, hashes: [u32], others: [u32], c
   } by {
     model.order_is_ignored(method, hashes, others, count)
     model.squares_give_the_pairs(method, hashes, count)
-    model.squares_give_the_pairs(method, others, count)
   }
-}
-
-proof fn same_bits_are_equal(a: u32, b: u32) {
-  require every bit in 0..32 { has_bit32(a, bit) == has_bit32(b, bit) }
-  claim a == b by bits
 }
 
 proof fn one_section_is_right(a: Section, b: Section, hashes: [u32], count: BucketCount) {
@@ -30,10 +24,5 @@ proof fn one_section_is_right(a: Section, b: Section, hashes: [u32], count: Buck
   claim a == b
 
   verdicts.one_limit_is_right(a.limit, b.limit, hashes.size, count)
-  prove a.rows.size == b.rows.size
-  prove every i in 0..a.rows.size { a.rows[i] == b.rows[i] } by {
-    prove a.rows[i].method == b.rows[i].method
-  }
-
-  verdicts.one_advice_is_right(a.advice, b.advice, a.rows)
+  prove every i in 0..a.rows.size { a.rows[i] == b.rows[i] }
 }

@@ -13,31 +13,9 @@ spec fn are_shared(ones: u32, zeros: u32, hashes: [u32]) -> Bool {
   }
 }
 
-proof fn operators_go_by_bits(a: u32, b: u32) {
-  claim every bit in 0..32 {
-    has_bit32(a & b, bit) == (has_bit32(a, bit) and has_bit32(b, bit))
-  }
-
-  claim every bit in 0..32 {
-    has_bit32(a | b, bit) == (has_bit32(a, bit) or has_bit32(b, bit))
-  }
-
-  claim every bit in 0..32 { has_bit32(~b, bit) == not has_bit32(b, bit) }
-}
-
-proof fn one_more_hash(ones: u32, zeros: u32, hashes: [u32], hash: u32) {
-  require are_shared(ones, zeros, hashes)
-  claim are_shared(ones & hash, zeros & ~hash, hashes + [hash])
-
-  operators_go_by_bits(ones, hash)
-  operators_go_by_bits(zeros, ~hash)
-}
-
 proof fn shared_bits_are_stuck(ones: u32, zeros: u32, hashes: [u32]) {
   require are_shared(ones, zeros, hashes)
   claim are_stuck(ones | zeros, hashes)
-
-  operators_go_by_bits(ones, zeros)
 }
 
 proof fn low_bits_decide(size: Int, step: u32, bit: Int) {
@@ -49,13 +27,9 @@ proof fn low_bits_decide(size: Int, step: u32, bit: Int) {
 
   all = sequence_hashes(size, step)
   if (size - 1) * low < value {
-    prove every i in 0..size { not has_bit32(all[i], bit) } by {
-      prove i * low <= (size - 1) * low
-      bit_of_a_multiple(i, step, bit)
-    }
+    prove every i in 0..size { not has_bit32(all[i], bit) } by { bit_of_a_multiple(i, step, bit) }
   } else {
     first = (value + low - 1) / low
-    prove first < size and value <= first * low < 2 * value
     bit_of_a_multiple(first, step, bit)
     prove has_bit32(all[first], bit)
   }
@@ -73,17 +47,4 @@ proof fn bit_of_a_multiple(index: Int, step: u32, bit: Int) {
 
   turns = index * (step / (2 * value))
   prove index * step == turns * (2 * value) + index * low
-  bit_is_in_the_remainder(turns, index * low, bit)
-}
-
-proof fn bit_is_in_the_remainder(turns: Int, rest: Int, bit: Int) {
-  require turns >= 0, 0 <= bit < 32
-
-  spec value = Int(u32(1) << bit)
-
-  require 0 <= rest < 2 * value
-
-  claim has_bit32(u32((turns * (2 * value) + rest) % hash_space), bit) == (rest >= value) by {
-    cases bit
-  }
 }
