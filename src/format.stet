@@ -1,13 +1,23 @@
 // What a text of hashes means. The parser is proved against this, and nothing here is compiled.
 
 // A hash is decimal digits, or hexadecimal ones after 0x, and its value has to fit in 32 bits.
+// Decimal digits may follow a minus sign, and then it has to fit as a signed integer.
 pub spec fn hash_in(word: [u8]) -> u32? {
   opaque
+  if word.size >= 1 and word[0] == '-' { return negative_hash_in(word[1..]) }
   is_hex = word.size >= 2 and word[0] == '0' and (word[1] == 'x' or word[1] == 'X')
   (digits, radix) = if is_hex { (word[2..], 16) } else { (word, 10) }
   if digits.size == 0 or any byte in digits { digit_of(byte) >= radix } { return none }
   value = value_of_digits(digits, radix)
   if value < 1 << 32 { u32(value) } else { none }
+}
+
+// A negative hash stands for the unsigned one that's 2^32 more.
+spec fn negative_hash_in(digits: [u8]) -> u32? {
+  if digits.size == 0 or any byte in digits { digit_of(byte) >= 10 } { return none }
+  value = -value_of_digits(digits, 10)
+  if value == 0 { return 0 }
+  if -(1 << 31) <= value < 0 { u32(value + (1 << 32)) } else { none }
 }
 
 // What some lines hold, up to the first that's refused. That's the last that's counted in `lines`.

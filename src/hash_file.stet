@@ -1,4 +1,5 @@
-// Reads sample hashes from text: one on each line, in decimal or in hexadecimal after 0x.
+// Reads sample hashes from text: one on each line, in signed or unsigned decimal, or in hexadecimal
+// after 0x.
 part proofs/hash_file
 
 import cores
@@ -13,8 +14,8 @@ pub type Problem = not_a_hash(line_number: Int) | no_hashes
 Problem is Shown {
   fn text(self) -> LogLine {
     match self {
-      :not_a_hash(line_number) =>
-        "line {line_number}: expected a hash from 0 to 4294967295, or from 0x0 to 0xffffffff"
+      :not_a_hash(line) =>
+        "line {line}: expected a hash from -2147483648 to 4294967295, or from 0x0 to 0xffffffff"
       :no_hashes => "the input has no hashes"
     }
   }

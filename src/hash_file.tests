@@ -19,9 +19,32 @@ test "blank lines, spaces and line endings don't matter" {
 
 test "a line that isn't a 32-bit hash is refused by its number" {
   too_large = ["4294967296", "0x100000000", "99999999999999999999"]
-  for line in too_large[..] + ["-1", "+1", "0x", "0x-1", "ff", "1 2", "1.0", "1,000", "# note"] {
+  for line in too_large[..] + ["+1", "0x", "0x-1", "ff", "1 2", "1.0", "1,000", "# note"] {
     expect read_text("1\n\n{line}\n2\n") fails Problem.not_a_hash(3)
   }
+}
+
+test "a negative hash is the unsigned one with the same bits" {
+  expect read_text("-1\n-1640531535\n-2147483648\n-0\n \t-010 \r\n-00000000000000000000002")
+    == [4_294_967_295, 2_654_435_761, 2_147_483_648, 0, 4_294_967_286, 4_294_967_294]
+  expect read_text("\u{feff}-1\n1\n0x1") == [4_294_967_295, 1, 1]
+}
+
+test "a sign is refused unless it's one minus, directly before decimal digits" {
+  line = each("-", "- 5", "--5", "5-", "+5", "-0x5", "-0X5", "-0x0", "-+5", "+-5", "0-5", "-1_0")
+  expect read_text("-1\n\n{line}\n2\n") fails Problem.not_a_hash(3)
+}
+
+test "a negative number that doesn't fit in 32 bits is refused, and not wrapped" {
+  too_low = each(
+    "-2147483649",
+    "-4294967295",
+    "-4294967296",
+    "-4294967297",
+    "-9223372036854775808",
+    "-18446744073709551617",
+  )
+  expect read_text("-1\n\n{too_low}\n2\n") fails Problem.not_a_hash(3)
 }
 
 test "a file with no hashes is refused" {
@@ -41,6 +64,11 @@ test "a line may be longer than several reads" {
 test "wherever a file is split among cores, each line is read once" {
   text = "\u{feff}1\n\n0x22\r\n   333   \n4\n55555"
   expect read_text_in_parts(text, each(1..=30)) == [1, 0x22, 333, 4, 55_555]
+}
+
+test "wherever a file is split, a sign stays with its digits" {
+  expect read_text_in_parts("-1\n2\n -3\r\n-4", each(1..=14))
+    == [0xffff_ffff, 2, 0xffff_fffd, 0xffff_fffc]
 }
 
 test "wherever a file is split, its first bad line is refused by its number" {

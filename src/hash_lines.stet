@@ -1,5 +1,5 @@
-// Parses lines of hashes, many at a time. Vector code takes the lines that are a bare hash of up to
-// ten characters, and leaves all others to `parse_hash`, which alone can refuse one.
+// Parses lines of hashes, many at a time. Vector code takes the lines that are a bare unsigned hash
+// of up to ten characters, and leaves all others to `parse_hash`, which alone can refuse one.
 part proofs/hash_words, proofs/line_ends
 
 import masks
@@ -63,7 +63,8 @@ pub fn Parser.add_lines(edit self, text: [u8], edit hashes: List<u32>) -> Size {
   }
 }
 
-pub fn Parser.add_line(edit self, line: [u8], edit hashes: List<u32>) {
+// Every padded or negative hash comes through here, and a call for each would take a tenth longer.
+pub inline fn Parser.add_line(edit self, line: [u8], edit hashes: List<u32>) {
   spec expected = (old self).reading(old hashes).then(read_line(line))
   claim if succeeds { @reading(hashes) == expected }
   claim if fails bad { expected.is_refused and bad.number == expected.lines }
@@ -78,6 +79,11 @@ pub fn Parser.add_line(edit self, line: [u8], edit hashes: List<u32>) {
 pub fn parse_hash(word: [u8]) -> u32? {
   claim never panics
   claim result == hash_in(word)
+
+  if word.starts_with("-") {
+    signed = try i32.of(try word.to_int())
+    return u32.wrap(signed)
+  }
 
   after_prefix = word.strip_prefix("0x") else word.strip_prefix("0X")
   number = if after_prefix is some(digits) {

@@ -28,6 +28,10 @@ test "any hash is read in decimal or hexadecimal" (hash: u32) {
   expect parse_hash("0x{hash.hex(1)}".upper_ascii()) == hash
 }
 
+test "any hash is read the same signed as unsigned" (hash: u32) {
+  expect parse_hash("{i32.wrap(hash)}") == hash
+}
+
 fn quick_value(line: [u8]) -> u32? {
   var heads = [u64(0)], tails = [u64(0)]
   gather(concat(["0x345678\n", line, "\n"]), 9, [u32(line.size)], edit heads, edit tails)
@@ -42,7 +46,18 @@ test "the vector code reads any bare hash" (hash: u32, bits: u8) {
 }
 
 test "the vector code reads no line otherwise than the plain code, whichever byte is changed" {
-  original = each("7", "12345678", "123456789", "4294967295", "0xa", "0xFf09aB3c", "00000000001")
+  original = each(
+    "7",
+    "12345678",
+    "123456789",
+    "4294967295",
+    "0xa",
+    "0xFf09aB3c",
+    "00000000001",
+    "-7",
+    "-123456789",
+    "-2147483648",
+  )
   for at in 0..original.size {
     for byte in 0..256 {
       var line = copy original.bytes
@@ -58,6 +73,7 @@ fn any_line(style: Int) -> Text {
     0 => "{hash}"
     1 => "0x{hash.hex(sim.one_of([1, 8]))}"
     2 => "{hash}\r"
+    3 => "{i32.wrap(hash)}"
     else => sim.one_of([
       "",
       "\r",
@@ -66,14 +82,15 @@ fn any_line(style: Int) -> Text {
       "0X{hash.hex(9)}",
       any_line(0),
       any_line(1),
+      any_line(3),
     ])
   }
 }
 
 test "generated text is read as it is a line at a time" (size: u8, style: u8) {
-  var lines = List.filled_by(Int(size) + 1, _ => any_line(style % 4))
+  var lines = List.filled_by(Int(size) + 1, _ => any_line(style % 5))
   lines[Sim.below(lines.size)] =
-    sim.one_of(["1", "0x1", "", "4294967296", "0x", "1\r\r", "1\r2", "1 2"])
+    sim.one_of(["1", "0x1", "", "4294967296", "0x", "1\r\r", "1\r2", "1 2", "-", "-2147483649"])
   text = lines.join("\n")
   expect outcome(text) == plain_outcome(text)
 }

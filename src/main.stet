@@ -97,7 +97,7 @@ type TimePerMethod = Duration where it > 0s, "must be more than zero"
 const default_time = 500ms
 
 type Source =
-  | file(file: cli.FileOrDash)  // read a hash from each line, in decimal or as 0x hexadecimal
+  | file(file: cli.FileOrDash)  // read a hash from each line: signed, unsigned or 0x hexadecimal
   | random(RandomOptions)       // generate uniformly random hashes
   | sequence(SequenceOptions)   // generate 0, STEP, 2 * STEP and so on, like ids or addresses
 

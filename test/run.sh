@@ -65,3 +65,4 @@ fi
 expect_exit 0 --help
 expect_line out usage
 expect_line out '500ms by default'
+expect_line out 'signed, unsigned'
