@@ -43,6 +43,12 @@ pub spec fn read_line(line: [u8]) -> Reading {
   Reading { hashes: [hash], lines: 1 }
 }
 
+// Printed signed or unsigned, a hash is read as itself, so nothing after that can tell them apart.
+pub proof fn signed_or_unsigned_is_the_same(hash: u32) {
+  claim read_line("{i32.wrap(hash)}") == Reading { hashes: [hash], lines: 1 }
+  claim read_line("{hash}") == Reading { hashes: [hash], lines: 1 }
+}
+
 // The last line doesn't need a line feed.
 pub spec fn read_text(text: [u8]) -> Reading {
   opaque

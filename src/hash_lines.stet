@@ -80,6 +80,11 @@ pub fn parse_hash(word: [u8]) -> u32? {
   claim never panics
   claim result == hash_in(word)
 
+  // No negative number is cut down to fit: as a signed integer, the hash is what was written.
+  claim if word.starts_with("-") and result is some(hash) {
+    parsed_int(word) == Int(i32.wrap(hash))
+  }
+
   if word.starts_with("-") {
     signed = try i32.of(try word.to_int())
     return u32.wrap(signed)
