@@ -20,8 +20,6 @@
    told to use a method whose pairs exceed the limit.
 10. A hash gives me the same spread and the same verdict whether it's written signed or unsigned.
     Written both ways in one file, it's a repeat.
-11. A file with no signed hashes gives the same answers as if they weren't allowed, and is read no
-    slower.
 
 ## Other rules
 - The exit code is 2 for a wrong command line, and 1 if the hashes can't be read or the report can't
@@ -33,7 +31,7 @@
   A byte-order mark is dropped at the file's start, and refused elsewhere. A sample with no hashes
   is refused.
 - A decimal hash in a file may have one minus sign, directly before its digits, and `-0` is 0. A plus
-  sign is refused, and so is a sign on a hexadecimal hash. `--step` and `--seed` can't be negative.
+  sign is refused, and so is a sign on a hexadecimal hash.
 - A signed file of 20 million hashes is read in a second or two at most.
 - A file that loses bytes that are still to be read is an error, and what's appended during the read
   is left out. One that's overwritten with at least as many bytes isn't noticed, and may give a mix
