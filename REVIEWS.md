@@ -34,3 +34,46 @@ README.md or NOTES.md names each of these gaps, so none is counted as a bug. The
 3. **A run can use up the machine's memory, with no warning.** `-b 4294967296 random -n 10000000000`
    had taken 16 GB after 7 s, on its way to 30 GB. `-b 8 file /dev/zero` had taken 16 GB after 5 s,
    though its first byte can't begin a hash. I stopped both there. Should they be refused?
+
+## 2027-01-07, at 8695e7a
+**No bug found.** This review looked where the one above didn't, mostly with the build that
+`stet release` makes.
+
+### What I tried
+- **The times.** They don't depend much on the source, its size or a count's place in the list. The
+  timed machine code really divides, multiplies and masks. A C loop took about as long for modulo and
+  the mask, and longer for multiply-shift. Pausing the program changed nothing, and sharing its core
+  showed as 60% noise or more.
+- **Where one way of counting gives way to another,** against a separate model in C: at and beside
+  2^27 hashes with `--judge`, 128 buckets for each hash, and four hashes for each bucket. Also 2^30 + 1
+  generated hashes, and skewed files of 2^26 + 1 and 2^27 + 1 lines. Every figure that I compared
+  matched. So did eight smaller runs under valgrind, which hides AVX-512.
+- **Lists of counts that a user might sweep:** every power of two, every power of ten, and 27 primes
+  up to 2^32. On 20 to 100 million hashes, none took over 4 s or 710 MB.
+- **Chance,** over 4,000 seeds at each of four sizes. Random hashes were called skewed at most 0.45% of
+  the time with two buckets, as README.md says, and less often with more.
+- **Other dumps of 20 million.** Padded and all-negative ones took at most 1.3 s, even from a pipe.
+  Raw words, commas and bare carriage returns were refused at once, as line 1.
+- **Interruptions.** SIGINT, SIGTERM and SIGHUP, while reading, counting or timing, never gave a
+  partial answer. On one core and on standard input, cutting the file short was an error, and what
+  was appended was left out.
+- **The command line:** 30 odd spellings and orders, 16 odd file names, folders, files in /proc and
+  /sys, and good and bad values of `STET_CORES`.
+
+### For the owner to decide
+Each follows the rules as they're written, so none is counted as a bug. The worst is first, and the
+three above are still open.
+
+1. **`--judge` can recommend a method that has one very long chain.** Evenly spread hashes make no
+   pairs, which leaves the whole limit to one bucket.
+   `(seq 0 999999; seq 1048576 1048576 943718400) | hashbench --judge -b 1048576 file -` says
+   `use mask` and exits with 0, though **max** is 901 and the mean load is below 1. A script that
+   reads only the exit code won't see that. Should **max** count towards the verdict?
+2. **`use modulo` can be wrong for a table that takes a signed remainder, and only README.md warns
+   of it.** `seq -50000 49999 | hashbench --judge -b 1000003 file -` shows 0 pairs for modulo. A table
+   that uses `abs(hash % n)` has 49,999, and the limit is 5,355. Should the output warn too, when a
+   file has negative hashes?
+3. **A very short `--time` gives wrong times that look steady.** `-b 1024 --time 1us random` often
+   showed 0.31 ns for multiply-shift and 0.061 for the mask, with 1% or 2% noise. The default time
+   gives 0.078 and 0.032. The order was the same, and from `1ms` up the times were as usual. Should
+   there be a least time?
