@@ -182,6 +182,104 @@ test "--judge calls pairs at the limit fair, and one more skewed" with scenarios
   })
 }
 
+fn as_lines(hashes: [Int]) -> Text { hashes.map(hash => "{hash}\n").join("") }
+
+// 1,024 hashes, of which this many share one of 1,024 buckets by modulo. The rest have one each.
+fn with_a_chain(length: Int) -> List<Int> {
+  List.filled_by(1025 - length, i => i) + List.filled_by(length - 1, i => (i + 1) * 1024)
+}
+
+test "--judge calls a bucket past the cap crowded, though the pairs are few" with scenarios {
+  with_tool(() => {
+    stdout = """
+      1,024 hashes, 1,024 distinct, stuck bits 0xffff8000
+
+      1,024 buckets: limit 626 pairs
+      method            pairs    max  probes  verdict
+      modulo              435     30    1.42  crowded
+      multiply-shift  523,776  1,024     513  skewed
+      mask                435     30    1.42  crowded
+      none is fair, mask is the least skewed
+
+      1,031 buckets: limit 622 pairs
+      method            pairs    max  probes  verdict
+      modulo               24      2    1.02  fair
+      multiply-shift  523,776  1,024     513  skewed
+      use modulo
+
+      512 buckets: limit 1,184 pairs
+      method            pairs    max  probes  verdict
+      modulo              947     31    1.92  fair
+      multiply-shift  523,776  1,024     513  skewed
+      mask                947     31    1.92  fair
+      use mask
+
+      """
+    expect run_command("--judge -b 1024 -b 1031 -b 512 file -", input: as_lines(with_a_chain(30)))
+      == CommandResult { exit_code: 3, stdout }
+  })
+}
+
+test "--judge calls a bucket at the cap fair, and counts no repeats towards it" with scenarios {
+  with_tool(() => {
+    stdout = """
+      1,029 hashes, 1,024 distinct, stuck bits 0xffff8000
+
+      1,024 buckets: limit 626 pairs
+      method            pairs    max  probes  verdict
+      modulo              406     29    1.40  fair
+      multiply-shift  523,776  1,024     513  skewed
+      mask                406     29    1.40  fair
+      use mask
+
+      """
+    input = as_lines(with_a_chain(29) + [0, 1024, 1024, 2048, 2048])
+    expect run_command("--judge -b 1024 file -", input: input) == CommandResult { stdout }
+  })
+}
+
+test "--judge passes over a crowded method for a dearer one" with scenarios {
+  with_tool(() => {
+    stdout = """
+      1,024 hashes, 1,024 distinct, stuck bits 0x003ffc00
+
+      1,024 buckets: limit 626 pairs
+      method          pairs  max  probes  verdict
+      modulo            435   30    1.42  crowded
+      multiply-shift      0    1    1.00  fair
+      mask              435   30    1.42  crowded
+      use multiply-shift
+
+      """
+    input = as_lines(List.filled_by(1024, i => (i << 22) + if i < 30 { 0 } else { i }))
+    expect run_command("--judge -b 1024 file -", input: input) == CommandResult { stdout }
+  })
+}
+
+test "--judge rounds the mean up for the cap" with scenarios {
+  with_tool(() => {
+    stdout = """
+      1,001 hashes, 1,001 distinct, stuck bits 0x00000000
+
+      1,000 buckets: limit 614 pairs
+      method          pairs  max  probes  verdict
+      modulo            528   33    1.53  fair
+      multiply-shift    561   34    1.56  crowded
+      use modulo
+
+      """
+
+    // Multiply-shift puts the first 34 in one bucket, and modulo does the last 33.
+    apart = List.filled_by(967, i => {
+      lowest = ((i + 1) << 32).ceil_div(1000)
+      lowest + ((if i < 934 { i + 34 } else { 999 }) - lowest).floor_mod(1000)
+    })
+
+    input = as_lines(List.filled_by(34, i => i) + apart)
+    expect run_command("--judge -b 1000 file -", input: input) == CommandResult { stdout }
+  })
+}
+
 test "--judge cuts a long sequence short, and may follow the source" with scenarios {
   with_tool(() => {
     stdout = """

@@ -38,3 +38,11 @@ done
 "$PROGRAM" --judge -b 1000 sequence -n 9223372036854775807 --step 2654435769 > found
 diff expected found
 grep -qx 'use multiply-shift' found
+
+# Evenly spread hashes make no pairs, which leaves the whole limit to one chain of 901.
+code=0
+{ seq 0 999999; seq 1048576 1048576 943718400; } |
+  "$PROGRAM" --judge -b 1048576 file - > found || code=$?
+test "$code" = 3
+test "$(grep -cE '^(modulo|mask) .* 901 .* crowded$' found)" -eq 2
+grep -qx 'none is fair, mask is the least skewed' found
