@@ -25,6 +25,13 @@ pub proof fn one_limit_is_right(a: Int, b: Int, distinct: Int, count: BucketCoun
   claim a == b
 }
 
+// Whether `load` is at most M + 8√M + 20, where M is the mean load, rounded up.
+pub spec fn is_within_cap(load: Int, distinct: Int, count: BucketCount) -> Bool {
+  mean = (distinct + count - 1) / count
+  excess = load - mean - 20
+  excess <= 0 or excess * excess <= 64 * mean
+}
+
 pub spec fn Row.has_its_verdict(self, limit: Int, distinct: Int) -> Bool {
   could_fail = limit < distinct * (distinct - 1) / 2
   match @verdict {
