@@ -17,7 +17,7 @@
 8. Repeating or reordering my hashes changes nothing that `--judge` tells me, except the sample's
    size.
 9. The pairs that I'm shown are exactly those that the method gives my distinct hashes, and I'm never
-   told to use a method whose pairs exceed the limit.
+   told to use a method whose pairs exceed the limit, or whose fullest bucket exceeds the cap.
 10. A hash gives me the same spread and the same verdict whether it's written signed or unsigned.
     Written both ways in one file, it's a repeat.
 
@@ -25,6 +25,7 @@
 - The exit code is 2 for a wrong command line, and 1 if the hashes can't be read or the report can't
   be written. Those outrank the 3 that `--judge` gives when some count has no method to use.
 - `--time` with `--judge` is a wrong command line, even if it's the default time.
+- The least skewed method is the one with the fewest pairs, even if it's `crowded`.
 - One bad count refuses the whole run. Counts are reported in the order given, repeats included.
 - A file is text, with one hash on each line. Raw 4-byte words aren't read.
 - In a file, blank lines and spaces around a hash are ignored, and a leading zero doesn't mean octal.

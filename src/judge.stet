@@ -31,12 +31,19 @@ spec fn Section.is_for(self, hashes: [u32], count: BucketCount) -> Bool {
     and every row in @rows {
       row.pairs == model.pairs(row.method, hashes, count)
         and is_greatest(row.max_load, loads(row.method, hashes, count))
-        and row.has_its_verdict(@limit, hashes.size)
+        and row.has_its_verdict(@limit, hashes.size, count)
     }
 }
 
 spec fn is_greatest(max_load: Int, loads: [Int]) -> Bool {
   loads.has(max_load) and every load in loads { load <= max_load }
+}
+
+// Whether the method to use, if there's one, keeps every bucket of these hashes within the cap.
+pub spec fn Section.keeps_to_the_cap(self, hashes: [u32]) -> Bool {
+  opaque
+  :use(method) = @advice else return true
+  every load in loads(method, hashes, @count) { verdicts.is_within_cap(load, hashes.size, @count) }
 }
 
 // Samples with the same values have just one right judgement, whatever their order and repeats.
@@ -63,6 +70,7 @@ pub proof fn repeats_and_order_change_nothing(
 pub fn run(sample: Sample, counts: [BucketCount], cores: Int) -> Judgement {
   require cores >= 1
   claim result.is_for(sample.hashes(), counts)
+  claim every each in result.sections { each.keeps_to_the_cap(without_repeats(sample.hashes())) }
 
   hashes = distinct.hashes_of(sample)
   proof samples.has_its_size(hashes)
@@ -80,6 +88,12 @@ pub fn run(sample: Sample, counts: [BucketCount], cores: Int) -> Judgement {
     section_ignores_order(each, hashes.hashes(), without_repeats(sample.hashes()), counts[i])
   }
 
+  prove every each in judgement.sections {
+    each.keeps_to_the_cap(without_repeats(sample.hashes()))
+  } by {
+    right_section_keeps_to_the_cap(each, without_repeats(sample.hashes()))
+  }
+
   judgement
 }
 
@@ -87,12 +101,13 @@ fn section(spreads: Survey, size: DistinctCount, count: BucketCount) -> Section 
   proved require size == spreads.hashes.size
   claim result.is_for(spreads.hashes, count)
 
-  limit = verdicts.limit(size, count)
+  (limit, cap) = (verdicts.limit(size, count), verdicts.cap(size, count))
   rows = reduce.methods_for(count).map(method => {
     found = spreads.get(method, count)
     proof model.squares_give_the_pairs(method, spreads.hashes, count)
     pairs = pairs_in(found, size)
-    Row { method, pairs, max_load: found.max_load, verdict: verdicts.verdict(pairs, limit, size) }
+    verdict = verdicts.verdict(pairs, found.max_load, limit, cap, size)
+    Row { method, pairs, max_load: found.max_load, verdict }
   })
 
   Section { count, limit, rows, advice: verdicts.advice(rows) }

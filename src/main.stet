@@ -13,7 +13,6 @@ import ./spread
 import ./streaming
 import ./survey { Survey }
 import ./sweep
-import ./verdicts
 
 // Nothing is timed until the whole command line has been accepted, with no count of zero in it.
 claim before speed.measure(_, _, _, _) {
@@ -86,14 +85,7 @@ claim before report.judgement(_, found) {
 // Nor is one that puts more of them in any bucket than the cap.
 claim before report.judgement(_, found) {
   any load_sample(_) returned sample {
-    every section in found.sections {
-      if section.advice is :use(method) {
-        hashes = without_repeats(sample.hashes())
-        every load in loads(method, hashes, section.count) {
-          verdicts.is_within_cap(load, hashes.size, section.count)
-        }
-      }
-    }
+    every section in found.sections { section.keeps_to_the_cap(without_repeats(sample.hashes())) }
   }
 }
 

@@ -1,9 +1,10 @@
-// Tells chance from skew by the pairs of distinct hashes that share a bucket, and chooses a method.
+// Tells chance from skew, by the pairs of distinct hashes that share a bucket and by the fullest
+// bucket, and chooses a method.
 import ./reduce { BucketCount, Method, hash_space }
 
 pub type DistinctCount = Int where 1 <= it <= hash_space
 
-pub type Verdict = fair | skewed | unknown
+pub type Verdict = fair | crowded | skewed | unknown
 pub type Advice = use(Method) | least_skewed(Method) | too_few
 
 pub data Row { method: Method, pairs: Int, max_load: Int, verdict: Verdict }
@@ -32,10 +33,11 @@ pub spec fn is_within_cap(load: Int, distinct: Int, count: BucketCount) -> Bool 
   excess <= 0 or excess * excess <= 64 * mean
 }
 
-pub spec fn Row.has_its_verdict(self, limit: Int, distinct: Int) -> Bool {
+pub spec fn Row.has_its_verdict(self, limit: Int, distinct: Int, count: BucketCount) -> Bool {
   could_fail = limit < distinct * (distinct - 1) / 2
   match @verdict {
-    :fair => could_fail and @pairs <= limit
+    :fair => could_fail and @pairs <= limit and is_within_cap(@max_load, distinct, count)
+    :crowded => could_fail and @pairs <= limit and not is_within_cap(@max_load, distinct, count)
     :skewed => could_fail and @pairs > limit
     :unknown => not could_fail
   }
@@ -50,10 +52,10 @@ pub spec fn Advice.follows_from(self, rows: [Row]) -> Bool {
   match self {
     :use(method) => is_known
       and (any row in rows { row.method == method and row.verdict is :fair })
-      and every row in rows { row.verdict is :skewed or is_as_cheap(method, row.method) }
+      and every row in rows { row.verdict is not :fair or is_as_cheap(method, row.method) }
     :least_skewed(method) => any least in rows {
       least.method == method and every row in rows {
-        row.verdict is :skewed
+        row.verdict is :crowded | :skewed
           and (least.pairs < row.pairs
             or (least.pairs == row.pairs and is_as_cheap(method, row.method)))
       }
@@ -90,8 +92,24 @@ fn square_root(square: i128) -> i128 {
   low
 }
 
-pub fn verdict(pairs: Int, limit: Int, distinct: DistinctCount) -> Verdict {
-  if limit >= all_pairs(distinct) { :unknown } else if pairs <= limit { :fair } else { :skewed }
+// The most hashes that a fair method puts in one bucket. Evenly spread hashes make few pairs, so
+// the limit alone would leave room for one very long chain.
+pub fn cap(distinct: DistinctCount, count: BucketCount) -> Int {
+  claim every load: Int { (load <= result) == is_within_cap(load, distinct, count) }
+
+  mean = distinct.ceil_div(count)
+  mean + (64 * mean).isqrt() + 20
+}
+
+pub fn verdict(
+  pairs: Int,
+  max_load: Int,
+  limit: Int,
+  cap: Int,
+  distinct: DistinctCount,
+) -> Verdict {
+  if limit >= all_pairs(distinct) { return :unknown }
+  if pairs > limit { :skewed } else if max_load > cap { :crowded } else { :fair }
 }
 
 pub fn advice(rows: [Row]) -> Advice {

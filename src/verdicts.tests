@@ -24,19 +24,31 @@ test "a limit is rounded down from its exact value" (distinct: DistinctCount, co
 }
 
 test "pairs at the limit are fair, unless no method could pass it" {
-  expect [verdict(36, 36, 12), verdict(37, 36, 12)] == [:fair, :skewed]
-  expect [verdict(66, 65, 12), verdict(66, 66, 12), verdict(0, 66, 12)]
+  expect [verdict(36, 9, 36, 29, 12), verdict(37, 9, 36, 29, 12)] == [:fair, :skewed]
+  expect [verdict(66, 12, 65, 29, 12), verdict(66, 12, 66, 29, 12), verdict(0, 1, 66, 29, 12)]
     == [:skewed, :unknown, :unknown]
 }
 
-// The pairs are modulo's, multiply-shift's and the mask's. The limit is 10.
-fn advice_for(pairs: [Int], distinct: DistinctCount = 100) -> Advice {
+test "the cap is from the mean rounded up, and is itself rounded down" {
+  expect [cap(1_000_900, 1 << 20), cap(1, hash_space), cap(1000, 1000)] == [29, 29, 29]
+  expect [cap(1001, 1000), cap(3000, 1000), cap(4000, 1000)] == [33, 36, 40]
+  expect cap(hash_space, 1) == hash_space + 8 * 65_536 + 20
+}
+
+test "only a method that would be fair is crowded" {
+  expect [verdict(500, 29, 500, 29, 99), verdict(500, 30, 500, 29, 99)] == [:fair, :crowded]
+  expect [verdict(501, 30, 500, 29, 99), verdict(435, 30, 435, 29, 30)] == [:skewed, :unknown]
+}
+
+// The pairs are modulo's, multiply-shift's and the mask's. The limit is 10, and the cap is 2.
+fn advice_for(pairs: [Int], distinct: DistinctCount = 100, crowded: [Method] = []) -> Advice {
   advice(List.filled_by(pairs.size, i => {
+    max_load = if crowded.has(Method.all[i]) { 3 } else { 2 }
     Row {
       method: Method.all[i],
       pairs: pairs[i],
-      max_load: 2,
-      verdict: verdict(pairs[i], 10, distinct),
+      max_load,
+      verdict: verdict(pairs[i], max_load, 10, 2, distinct),
     }
   }))
 }
@@ -54,6 +66,12 @@ test "if none is fair, the one with the fewest pairs is named, and the cheapest 
   expect advice_for([11, 11]) == :least_skewed(:multiply_shift)
   expect advice_for([11, 12, 11]) == :least_skewed(:mask)
   expect advice_for([11, 11, 11]) == :least_skewed(:mask)
+}
+
+test "a crowded method is never the one to use, but may be the least skewed" {
+  expect advice_for([10, 3], crowded: [:multiply_shift]) == :use(:modulo)
+  expect advice_for([3, 11, 3], crowded: [:modulo, :mask]) == :least_skewed(:mask)
+  expect advice_for([4, 3, 4], crowded: Method.all) == :least_skewed(:multiply_shift)
 }
 
 test "unknown verdicts name no method" { expect advice_for([0, 10], distinct: 5) == :too_few }

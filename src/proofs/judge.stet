@@ -1,4 +1,4 @@
-// Why a judgement depends only on which values a sample has.
+// Why a judgement depends only on which values a sample has, and why its advice keeps to the cap.
 part of judge
 
 proof fn same_values_stick_alike(bits: u32, hashes: [u32], others: [u32]) {
@@ -25,4 +25,28 @@ proof fn one_section_is_right(a: Section, b: Section, hashes: [u32], count: Buck
 
   verdicts.one_limit_is_right(a.limit, b.limit, hashes.size, count)
   prove every i in 0..a.rows.size { a.rows[i] == b.rows[i] }
+}
+
+proof fn right_section_keeps_to_the_cap(section: Section, hashes: [u32]) {
+  require section.is_for(hashes, section.count)
+  claim section.keeps_to_the_cap(hashes)
+
+  prove every row in section.rows {
+    if row.verdict is :fair {
+      every load in loads(row.method, hashes, section.count) {
+        verdicts.is_within_cap(load, hashes.size, section.count)
+      }
+    }
+  } by {
+    prove every load in loads(row.method, hashes, section.count) {
+      verdicts.is_within_cap(load, hashes.size, section.count)
+    } by {
+      less_is_within_cap(load, row.max_load, hashes.size, section.count)
+    }
+  }
+}
+
+proof fn less_is_within_cap(load: Int, more: Int, distinct: Int, count: BucketCount) {
+  require load <= more, verdicts.is_within_cap(more, distinct, count)
+  claim verdicts.is_within_cap(load, distinct, count)
 }
