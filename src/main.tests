@@ -83,10 +83,16 @@ test "a run needs a count and some hashes" with scenarios {
   })
 }
 
-test "there has to be some time to measure in" with scenarios {
+test "there has to be a millisecond to measure in" with scenarios {
   with_tool(() => {
-    expect run_command("-b 4 -t 0s file good")
-      == refusal(2, "--time: must be more than zero (see --help)")
+    for time in ["0s", "1us", "999us", "0.999ms"] {
+      expect run_command("-b 1024 --time {time} random")
+        == refusal(2, "--time: must be at least 1ms (see --help)")
+    }
+
+    for time in ["1ms", "1000us"] {
+      expect run_command("-b 3 -b 4 -t {time} file good") == CommandResult { stdout: good_report }
+    }
   })
 }
 
