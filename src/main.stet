@@ -2,6 +2,7 @@
 import cli
 import cores
 import io
+import extra/timing
 import ./hash_file
 import ./judge
 import ./model { loads, pairs, without_repeats }
@@ -27,6 +28,9 @@ claim before speed.measure(_, _, count, time) {
     options.buckets.has(count) and time == (options.time else default_time)
   }
 }
+
+// The timing library is never given too little time to measure in.
+claim before timing.run(options, _) { options.time_per_case >= 1ms }
 
 // --judge times nothing.
 claim before speed.measure(_, _, _, _) {
