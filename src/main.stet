@@ -103,7 +103,8 @@ data Options {
   where buckets.size > 0, "--buckets is needed",
     not judge or time is none, "--time can't be given with --judge"
 
-type TimePerMethod = Duration where it > 0s, "must be more than zero"
+// A shorter time gives figures that are several times too high, but that look steady.
+type TimePerMethod = Duration where it >= 1ms, "must be at least 1ms"
 
 const default_time = 500ms
 
