@@ -1,4 +1,5 @@
 // These tests run the real main on a simulated machine.
+import sim
 import server/scenarios { CommandResult, run_command, write_file }
 import ./plain { hashes_of }
 
@@ -104,6 +105,21 @@ test "a file that can't be used is refused" with scenarios {
       1,
       "line 2: expected a hash from -2147483648 to 4294967295, or from 0x0 to 0xffffffff",
     )
+  })
+}
+
+test "a file that's overwritten during the read gives no answer" with scenarios {
+  with_tool(() => {
+    write_file("hashes", "1000000001\n".repeat(20_000))
+    scenarios.wait(1s)
+    (outcome, _) = sim.pause_at_file_operation(
+      6,
+      1m,
+      () => run_command("--judge -b 8 file hashes"),
+      _ => write_file("hashes", "2000000002\n".repeat(20_000)),
+    )
+
+    expect outcome == refusal(1, "\"hashes\": it has changed since it was read")
   })
 }
 
