@@ -1,6 +1,7 @@
-// Another program changes the file while its parts are being read.
+// Another program changes the file while it's being read.
+import io
 import sim
-import server/scenarios { CommandResult, run_command, write_file }
+import server/scenarios { CommandResult, main_host, run_command, write_file }
 import ./hash_file { print_hashes }
 
 test "a file that's cut short at any point gives its old hashes, its new ones or an error"
@@ -39,5 +40,64 @@ test "a file whose lines move at any point causes no panic" with scenarios {
 
     if operation == 30 { expect moved is none }
     expect outcome.exit_code == 0
+  })
+}
+
+type Change = overwrite(Text) | append(Text) | delete | rename_over(Text)
+
+fn Change.make(self) {
+  match self {
+    :overwrite(text) => write_file("hashes", text)
+    :append(text) => main_host().run_function(() => io.open_to_write("hashes").add(text))
+    :delete => main_host().run_function(() => io.remove("hashes"))
+    :rename_over(text) => main_host().run_function(() => io.save("hashes", text))
+  }
+}
+
+// Makes the change before each of the program's file operations in turn, and returns the outcomes
+// in that order, without repeats.
+fn outcomes(original: Str, change: Change) -> List<CommandResult> {
+  var all = List<CommandResult>()
+  loop {
+    write_file("hashes", original)
+    scenarios.wait(1s)
+    (outcome, made) =
+      sim.pause_at_file_operation(all.size + 1, 1m, () => run_command(""), _ => change.make())
+    if made is none { break }
+    all.push(outcome)
+  }
+
+  all.dedup()
+  all
+}
+
+fn outcome_for(text: Str) -> CommandResult {
+  write_file("hashes", text)
+  run_command("")
+}
+
+const changed = CommandResult {
+  exit_code: 1,
+  stderr: "\"hashes\": it has changed since it was read\n",
+}
+
+test "once it's open, a file that's written and doesn't grow is said to have changed"
+    with scenarios {
+  original = each("11\n22\n33\n44\n", "11\n22\n33\nxx\n", "\n".repeat(12))
+  text = each(original, "5\n6\n7\n8\n9\n0\n", "55\n66\n77\nyy\n", "55\n66\n", "")
+  scenarios.run(print_hashes, autostart: false, () => {
+    expect outcomes(original, :overwrite(text)) == [outcome_for(text), changed]
+  })
+}
+
+test "once it's open, a file that's appended to, deleted or replaced gives its original hashes"
+    with scenarios {
+  original = "11\n22\n33\n44\n"
+  change = each(Change.append("55\n"), :append("x"), :delete, :rename_over("5\n6\n7\n8\n9\n0\n"))
+  scenarios.run(print_hashes, autostart: false, () => {
+    before = outcome_for(original)
+    change.make()
+    after = run_command("")
+    expect outcomes(original, change) == [after, before]
   })
 }
