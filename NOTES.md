@@ -34,9 +34,8 @@
 - A decimal hash in a file may have one minus sign, directly before its digits, and `-0` is 0. A plus
   sign is refused, and so is a sign on a hexadecimal hash.
 - A signed file of 20 million hashes is read in a second or two at most.
-- A file that loses bytes that are still to be read is an error, and what's appended during the read
-  is left out. One that's overwritten with at least as many bytes isn't noticed, and may give a mix
-  of old and new lines.
+- That a file changed during the read is said in place of any bad line in it. A file that loses
+  bytes that are still to be read is an error even if its time doesn't show the change.
 - A sequence wraps around at 2^32. `--step` and `--seed` are 1 by default, and a seed always gives
   the same hashes.
 - A sequence longer than 2^32 takes no longer to judge than one of 2^32.

@@ -4,13 +4,13 @@ import sim
 import server/scenarios { CommandResult, main_host, run_command, write_file }
 import ./hash_file { print_hashes }
 
-test "a file that's cut short at any point gives its old hashes, its new ones or an error"
-    with scenarios {
+test "a file that's cut short at any point gives its new hashes or an error" with scenarios {
   // The long line takes in two of the places where the file would be split.
   text = "1\n22\n" + "0".repeat(20) + "3\n4444\n5\n"
   (operation, new_size) = (each(1..=30), each(0, 2, 5, 27, 32))
   scenarios.run(print_hashes, autostart: false, () => {
     write_file("hashes", text)
+    scenarios.wait(1s)
     (outcome, cut) = sim.pause_at_file_operation(
       operation,
       1m,
@@ -20,17 +20,16 @@ test "a file that's cut short at any point gives its old hashes, its new ones or
 
     if operation == 30 { expect cut is none }  // So no operation was left out.
     before = CommandResult { stdout: "[1, 22, 3, 4444, 5]\n" }
-    busy = CommandResult { exit_code: 1, stderr: "\"hashes\": it's busy\n" }
-    expect outcome == before
-      or (cut is not none and (outcome == run_command("") or outcome == busy))
+    expect outcome
+      == if cut is none { before } else if operation <= 2 { run_command("") } else { changed }
   })
 }
 
-// What such a file gives is left open, as NOTES.md says.
 test "a file whose lines move at any point causes no panic" with scenarios {
   operation = each(1..=30)
   scenarios.run(print_hashes, autostart: false, () => {
     write_file("hashes", "0".repeat(39) + "\n")
+    scenarios.wait(1s)
     (outcome, moved) = sim.pause_at_file_operation(
       operation,
       1m,
@@ -39,7 +38,14 @@ test "a file whose lines move at any point causes no panic" with scenarios {
     )
 
     if operation == 30 { expect moved is none }
-    expect outcome.exit_code == 0
+    expect outcome
+      == if moved is none {
+        CommandResult { stdout: "[0]\n" }
+      } else if operation <= 2 {
+        run_command("")  // The file hadn't been measured yet.
+      } else {
+        changed
+      }
   })
 }
 

@@ -37,7 +37,11 @@ data Part { grouper: Grouper, listed: List<u32> = [], lines: Int = 0, is_refused
 
 // Whether the input that was opened held these bytes all along.
 spec fn was_given(contents: [u8]) -> Bool {
-  every io.reader_or_stdin(_) returned input { io.holds(input.name, contents) }
+  (every io.open(_) returned file { io.holds(file.name, contents) })
+    and (every io.open_stdin() returned opened {
+      if opened is some(file) { io.holds(file.name, contents) }
+    })
+    and every io.stdin() returned input { io.holds(input.name, contents) }
 }
 
 // A sample has each line's hash once, and there's only a sample if no line is refused.
@@ -63,13 +67,47 @@ pub fn read_hashes(path: Path?, workers: Int) -> Sample {
     }
   }
 
-  input = io.reader_or_stdin(path)
-  parts = min(workers, (input.size() else 0) / min_part_bytes)
-  if parts > 1 and path is some(name) {
-    return read_in_parts(io.open(name), parts, max_listed_hashes)
+  if path is some(name) {
+    return read_unchanged(io.open(name), workers, min_part_bytes)
   }
 
-  join([read_part(input, max_listed_hashes)])
+  if io.open_stdin() is some(file) { return read_unchanged(file, workers, min_part_bytes) }
+  join([read_part(io.stdin(), max_listed_hashes)])
+}
+
+// A change outranks any other failure, since it may have been the cause.
+fn read_unchanged(file: io.File, workers: Int, min_bytes: Int) -> Sample {
+  require workers >= 1, min_bytes >= 1
+  claim every contents: List<u8> {
+    if io.holds(file.name, contents) {
+      (if succeeds { is_sample_of(result, read_file(contents)) })
+        and (if fails Problem(problem) { is_problem_with(problem, read_file(contents)) })
+    }
+  }
+
+  before = file.stat()
+  parts = if before.kind is :file { min(workers, before.size / min_bytes) } else { 1 }
+  sample = {
+    if parts > 1 {
+      read_in_parts(file, parts, max_listed_hashes)
+    } else {
+      join([read_part(file.reader(), max_listed_hashes)])
+    }
+  } catch e {
+    fail_if_overwritten(file, before)
+    fail e
+  }
+
+  fail_if_overwritten(file, before)
+  sample
+}
+
+// A file that has grown is taken to have been appended to. Any write to a named pipe changes its
+// time, so that means nothing.
+fn fail_if_overwritten(file: io.File, before: io.Stat) {
+  if before.kind is not :file { return }
+  after = file.stat()
+  if after.modified != before.modified and after.size <= before.size { fail file.error(:changed) }
 }
 
 fn read_in_parts(file: io.File, parts: Int, max_listed: Int) -> Sample {

@@ -99,9 +99,21 @@ test "a part that's gone by the time that it's read isn't taken for an empty one
   expect read_at_span(file, spans[1], 100) fails io.Error { reason: :busy, .. }
 }
 
+test "standard input is watched for a change too, if it's a file" {
+  io.save("hashes", "1\n2\n")
+  Stdin.open_file.answer_next(:ok(io.open("hashes").into_handle()))
+  expect hashes_of(read_hashes(none, 4)) == [1, 2]
+
+  file = io.open("hashes")
+  earlier = io.Stat { ..file.stat(), modified: system.FileTime.from_seconds(0) }
+  Stdin.open_file.answer_next(:ok(file.into_handle()))
+  Disk.stat_file.answer_next(:ok(earlier))
+  expect read_hashes(none, 4) fails io.Error { reason: :changed, .. }
+}
+
 // A program that splits even a small file, and prints its hashes or why it has none.
 pub fn print_hashes() -> u8 {
-  sample = read_in_parts(io.open("hashes"), 4, 100) catch e { return io.report(1, "{e}") }
+  sample = read_unchanged(io.open("hashes"), 4, 1) catch e { return io.report(1, "{e}") }
   Console.print("{hashes_of(sample)}")
   0
 }

@@ -66,3 +66,9 @@ expect_exit 0 --help
 expect_line out usage
 expect_line out '500ms by default'
 expect_line out 'signed, unsigned'
+
+# Writing to a named pipe changes its time, but that's no change to the hashes.
+mkfifo pipe
+{ echo 1; sleep 0.1; echo 2; } > pipe &
+expect_exit 3 --judge -b 8 file pipe
+expect_line out '^2 hashes, 2 distinct'
