@@ -1,6 +1,6 @@
 // These tests run the real main on a simulated machine.
 import sim
-import server/scenarios { CommandResult, run_command, write_file }
+import server/scenarios { CommandResult, run_command, start_command, write_file }
 import ./plain { hashes_of }
 
 fn with_tool(scene: fn()) {
@@ -104,6 +104,27 @@ test "a file that can't be used is refused" with scenarios {
     expect run_command("-b 4 file bad") == refusal(
       1,
       "line 2: expected a hash from -2147483648 to 4294967295, or from 0x0 to 0xffffffff",
+    )
+  })
+}
+
+test "a line that can't be a hash is refused before it ends" with scenarios {
+  start = each("17,17,17,", "\u{0}")
+  with_tool(() => {
+    tool = start_command("-b 8 file -")
+    tool.type_text(start)
+    expect tool.wait_for_exit(1s) == 1
+    expect tool.stderr() == run_command("-b 8 file -", input: "x\n").stderr
+  })
+}
+
+test "a line that's too low is named after one with thousands of spaces and zeros" with scenarios {
+  with_tool(() => {
+    spaces = " ".repeat(3000)
+    input = "-2147483648\n{spaces}{"0".repeat(3000)}7{spaces}\n-2147483649\n5\n"
+    expect run_command("--judge -b 8 file -", input: input) == refusal(
+      1,
+      "line 3: expected a hash from -2147483648 to 4294967295, or from 0x0 to 0xffffffff",
     )
   })
 }
