@@ -60,6 +60,9 @@ spec fn is_problem_with(problem: Problem, reading: Reading) -> Bool {
 pub fn read_hashes(path: Path?, workers: Int) -> Sample {
   require workers >= 1
   claim never uses files except [files.read]
+
+  // However long a line is, a reader is never asked to hold more than its next few bytes.
+  claim before io.Reader.fill(_, wanted) { wanted <= byte_order_mark.size }
   claim every contents: List<u8> {
     if was_given(contents) {
       (if succeeds { is_sample_of(result, read_file(contents)) })

@@ -8,7 +8,7 @@ fn read_text(text: Str) -> List<u32> {
   hashes_of(read_hashes("hashes", 4))
 }
 
-fn read_text_in_parts(text: Str, parts: Int, max_listed: Int = 100) -> List<u32> {
+pub fn read_text_in_parts(text: Str, parts: Int, max_listed: Int = 100) -> List<u32> {
   io.save("hashes", text)
   hashes_of(read_in_parts(io.open("hashes"), parts, max_listed))
 }
@@ -114,6 +114,13 @@ test "standard input is watched for a change too, if it's a file" {
 // A program that splits even a small file, and prints its hashes or why it has none.
 pub fn print_hashes() -> u8 {
   sample = read_unchanged(io.open("hashes"), 4, 1) catch e { return io.report(1, "{e}") }
+  Console.print("{hashes_of(sample)}")
+  0
+}
+
+// The same, for standard input.
+pub fn print_hashes_from_stdin() -> u8 {
+  sample = read_hashes(none, 4) catch e { return io.report(1, "{e}") }
   Console.print("{hashes_of(sample)}")
   0
 }
