@@ -20,6 +20,8 @@
    told to use a method whose pairs exceed the limit, or whose fullest bucket exceeds the cap.
 10. A hash gives me the same spread and the same verdict whether it's written signed or unsigned.
     Written both ways in one file, it's a repeat.
+11. A file that doesn't change is accepted or refused, and its first bad line named, just as if each
+    line had been read whole.
 
 ## Other rules
 - The exit code is 2 for a wrong command line, and 1 if the hashes can't be read or the report can't
@@ -53,5 +55,5 @@
 - A count of 2^32 doesn't fit in 32 bits, so it's timed with 64-bit arithmetic, which is slower.
 - No run is refused for its time or its memory. Grouping may take 12 bytes for each bucket: 2^32
   hashes with an odd step of 2654435769, in 2^32 buckets, take 13 GB.
-- A line may be of any length, and is held whole. So an input with no line feeds, such as /dev/zero,
-  is read until memory runs out.
+- A line may be of any length, and is never held whole. It's refused as soon as no ending could make
+  it a hash, even if a pipe has yet to send the rest. Endless spaces or leading zeros are read for ever.

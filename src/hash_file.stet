@@ -6,7 +6,8 @@ import cores
 import io
 import ./format { Reading, is_between_lines, mark_size, read_file }
 import ./groups { Grouper, Groups }
-import ./hash_lines { Parser }
+import ./hash_lines
+import ./pieces { PieceParser }
 import ./samples { Hashes, Sample, block_size, share }
 
 pub type Problem = not_a_hash(line_number: Int) | no_hashes
@@ -179,8 +180,9 @@ fn cut_into_spans(file: io.File, parts: Int) -> List<Span> {
   spans
 }
 
-// Where the line that has this byte ends, with its line feed. If the file has grown past `size`,
-// the rest is left out.
+// Where a line ends after this byte, with its line feed. A long line may be a bad one that
+// shouldn't be read, so the search takes ever longer strides, and may pass some ends. If the file
+// has grown past `size`, the rest is left out.
 fn end_of_line(file: io.File, at: Size, size: Size) -> Size {
   require at <= size
   claim every contents: List<u8> {
@@ -189,16 +191,15 @@ fn end_of_line(file: io.File, at: Size, size: Size) -> Size {
     }
   }
 
-  var rest = open_span(file, Span { start: at, size: size - at })
-  loop {
-    invariant every contents: List<u8> {
-      if io.holds(file.name, contents) { rest.position() <= size }
-    }
-
-    if rest.fill(1) == 0 { return rest.position() }
-    if rest.buffered().find('\n') is some(feed) { return rest.position() + feed + 1 }
-    rest.skip(rest.buffered().size)
+  var start = at
+  while start < size {
+    var rest = open_span(file, Span { start, size: size - start })
+    _ = rest.fill(1)
+    if rest.buffered().find('\n') is some(feed) { return start + feed + 1 }
+    start += max(1, max(rest.buffered().size, start - at))
   }
+
+  size
 }
 
 fn join(take parts: List<Part>) -> Sample {
@@ -268,47 +269,22 @@ fn Part.read_lines(edit self, edit input: io.Reader, max_listed: Int) {
     }
   }
 
-  var parser = Parser.new()
-  loop {
-    invariant input.name == name, input.end == end, not @is_refused, not input.buffered().has('\n')
+  skip_byte_order_mark(edit input)
+  var parser = PieceParser.new()
+  while input.fill(1) > 0 {
+    invariant input.name == name, input.end == end, not @is_refused
     invariant every contents: List<u8> {
       if io.holds(name, contents) {
         read_span(contents, start, end)
-          == parser.reading(@hashes()).then(read_span(contents, input.position(), end))
+          == parser.reading(@hashes(), span(contents, input.position(), end))
       }
     }
 
-    unfinished = input.buffered().size
-    if input.fill(unfinished + 1) <= unfinished { break }
-
-    // Only the new bytes are searched, so that a very long line isn't read over and over.
-    if input.buffered()[unfinished..].has('\n') {
-      prove every contents: List<u8> {
-        if io.holds(name, contents) {
-          starts_the_span(contents, input.position(), end, input.buffered())
-        }
-      } by {
-        whole_lines_come_first(contents, input.position(), end, input.buffered())
-      }
-
-      skip_byte_order_mark(edit input)
-      input.skip(parser.add_lines(input.buffered(), edit @listed))
-    }
-
+    input.skip(parser.add(input.buffered(), edit @listed))
     if @grouper.size > 0 or @listed.size >= max_listed { @group_listed() }
   }
 
-  prove every contents: List<u8> {
-    if io.holds(name, contents) {
-      read_span(contents, input.position(), end) == last_line(input.position(), input.buffered())
-    }
-  } by {
-    last_line_is_the_rest(contents, input.position(), end, input.buffered())
-  }
-
-  skip_byte_order_mark(edit input)
-  if not input.buffered().is_empty() { parser.add_line(input.buffered(), edit @listed) }
-  @lines = parser.lines
+  @lines = parser.finish(edit @listed)
 }
 
 fn Part.into_grouper(take self) -> Grouper {
@@ -321,13 +297,22 @@ fn Part.group_listed(edit self) {
   @listed.clear()
 }
 
+// It only waits for another byte while those so far could begin the mark.
 fn skip_byte_order_mark(edit input: io.Reader) {
-  spec skipped = mark_at((old input).position(), (old input).buffered())
+  spec start = (old input).position()
+  proved require input.buffered().size == 0
   claim input.name == (old input).name, input.end == (old input).end
-  claim input.position() == (old input).position() + skipped
-  claim input.buffered() == (old input).buffered()[skipped..]
-
-  if input.position() == 0 and input.buffered().starts_with(byte_order_mark) {
-    input.skip(byte_order_mark.size)
+  claim every contents: List<u8> {
+    if succeeds and io.holds(input.name, contents) {
+      read_span(contents, start, input.end)
+        == format.read_text(span(contents, input.position(), input.end))
+    }
   }
+
+  if input.position() > 0 { return }
+  for i, byte in byte_order_mark {
+    if input.fill(i + 1) <= i or input.buffered()[i] != byte { return }
+  }
+
+  input.skip(byte_order_mark.size)
 }

@@ -57,6 +57,13 @@ test "a byte-order mark is dropped at the start, and refused elsewhere" {
   expect read_text("\u{feff}\u{feff}2") fails Problem.not_a_hash(1)
 }
 
+test "wherever a read ends, a line is read as if it were whole" {
+  // The first read takes 4,096 bytes.
+  start = "\n".repeat(4096 - each(0..=24))
+  expect read_text(start + " \t-0002147483648  \r\n0x000fF\n0 ") == [1 << 31, 255, 0]
+  expect read_text(start + "0000x1\n2") fails Problem.not_a_hash(start.size + 1)
+}
+
 test "a line may be longer than several reads" {
   expect read_text("1\n" + "0".repeat(20_000) + "2\n3") == [1, 2, 3]
 }

@@ -1,5 +1,4 @@
 // A line is refused as soon as it can't be a hash, and no sooner.
-import io
 import sim
 import system { FakeDisk }
 import server/scenarios { run_command, start_command }

@@ -25,38 +25,6 @@ spec fn read_span(contents: [u8], start: Int, end: Int) -> Reading {
   if start == 0 { read_file(text) } else { format.read_text(text) }
 }
 
-spec fn mark_at(position: Int, bytes: [u8]) -> Int {
-  if position == 0 { mark_size(bytes) } else { 0 }
-}
-
-// Whether the span holds the whole lines that are buffered, and then what follows them.
-spec fn starts_the_span(contents: [u8], at: Int, end: Int, buffered: [u8]) -> Bool {
-  mark = mark_at(at, buffered)
-  whole = format.end_of_whole_lines(buffered[mark..])
-  read_span(contents, at, end)
-    == format.read_text(buffered[mark..][..whole]).then(read_span(contents, at + mark + whole, end))
-}
-
-proof fn whole_lines_come_first(contents: [u8], at: Int, end: Int, buffered: [u8]) {
-  require buffered.has('\n'), buffered.is_prefix_of(span(contents, at, end))
-  claim starts_the_span(contents, at, end, buffered)
-
-  text = span(contents, at, end)
-  mark = mark_at(at, buffered)
-  whole = format.end_of_whole_lines(buffered[mark..])
-  format.reading_splits(text[mark..], whole)
-}
-
-spec fn last_line(at: Int, buffered: [u8]) -> Reading {
-  line = buffered[mark_at(at, buffered)..]
-  if line.size == 0 { Reading {} } else { format.read_line(line) }
-}
-
-proof fn last_line_is_the_rest(contents: [u8], at: Int, end: Int, buffered: [u8]) {
-  require not buffered.has('\n'), buffered == span(contents, at, end)
-  claim read_span(contents, at, end) == last_line(at, buffered)
-}
-
 spec fn read_parts(parts: [Part]) -> Reading {
   last = parts.last() else return Reading {}
   read_parts(parts[..parts.size - 1]).then(last.reading())
