@@ -36,8 +36,8 @@
 - A decimal hash in a file may have one minus sign, directly before its digits, and `-0` is 0. A plus
   sign is refused, and so is a sign on a hexadecimal hash.
 - A signed file of 20 million hashes is read in a second or two at most.
-- That a file changed during the read is said in place of any bad line in it. A file that loses
-  bytes that are still to be read is an error even if its time doesn't show the change.
+- That a file changed during the read is said in place of any bad line in it. A file that has
+  shrunk has changed, even if its time doesn't show it.
 - A sequence wraps around at 2^32. `--step` and `--seed` are 1 by default, and a seed always gives
   the same hashes.
 - A sequence longer than 2^32 takes no longer to judge than one of 2^32.

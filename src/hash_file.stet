@@ -111,7 +111,10 @@ fn read_unchanged(file: io.File, workers: Int, min_bytes: Int) -> Sample {
 fn fail_if_overwritten(file: io.File, before: io.Stat) {
   if before.kind is not :file { return }
   after = file.stat()
-  if after.modified != before.modified and after.size <= before.size { fail file.error(:changed) }
+  is_rewritten = after.size == before.size and after.modified != before.modified
+
+  // A large file that's being cut short loses its bytes well before it gets its new time.
+  if is_rewritten or after.size < before.size { fail file.error(:changed) }
 }
 
 fn read_in_parts(file: io.File, parts: Int, max_listed: Int) -> Sample {

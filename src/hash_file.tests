@@ -106,6 +106,13 @@ test "a part that's gone by the time that it's read isn't taken for an empty one
   expect read_at_span(file, spans[1], 100) fails io.Error { reason: :busy, .. }
 }
 
+test "a file that has been cut short has changed, even before its time shows it" {
+  io.save("hashes", "1\n2\n")
+  file = io.open("hashes")
+  Disk.stat_file.answer_next(:ok(io.Stat { ..file.stat(), size: 6 }))
+  expect read_unchanged(file, 4, 1) fails io.Error { reason: :changed, .. }
+}
+
 test "standard input is watched for a change too, if it's a file" {
   io.save("hashes", "1\n2\n")
   Stdin.open_file.answer_next(:ok(io.open("hashes").into_handle()))
