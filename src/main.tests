@@ -152,6 +152,21 @@ test "a long sequence is reported at once, whatever its deviation" with scenario
   })
 }
 
+test "a long sequence that wraps to land between its hashes is reported at once" with scenarios {
+  with_tool(() => {
+    stdout = """
+      1,000,000,000,000,000 hashes in 4,096 buckets: mean 244,140,625,000, std dev 494,046 if random
+      method          ns/hash  noise              min                    max  empty             std dev
+      modulo                0     0%                0  1,000,000,000,000,000  4,095  15,623,092,534,938
+      multiply-shift        0     0%  244,140,625,000        244,140,625,000      0                   0
+      mask                  0     0%                0  1,000,000,000,000,000  4,095  15,623,092,534,938
+
+      """
+    expect run_command("-b 4096 sequence -n 1000000000000000 --step 3145728")
+      == CommandResult { stdout }
+  })
+}
+
 test "a mean is right to its last digit" with scenarios {
   with_tool(() => {
     expect run_command("-b 1 sequence -n 9007199254740993").stdout
