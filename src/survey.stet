@@ -6,7 +6,7 @@ import ./families { Family }
 import ./groups { Groups }
 import ./model { loads, tally }
 import ./progression { Progression }
-import ./reduce { BucketCount, Method }
+import ./reduce { BucketCount, Method, hash_space }
 import ./samples { Sample }
 import ./spread { Spread }
 import ./streaming { Table }
@@ -88,6 +88,15 @@ pub fn run(sample: Sample, counts: [BucketCount], cores: Int) -> Survey {
 
   // The plain count is slow, so it never gets more hashes than one core sorts in about a second.
   claim before spread.measure(_, measured, _) { measured.size() < 1 << 25 }
+
+  // However long a sequence is, no more than 2^32 of its hashes are counted one by one.
+  claim before count_all(_, _, _, _) {
+    if sample is :sequence(size, _) { size <= hash_space }
+  }
+
+  claim before Groups.of(_, _) {
+    if sample is :sequence(size, _) { size <= hash_space }
+  }
 
   var found = Found { hashes: proof_only(sample.hashes()) }
   if sample is :sequence(size, step) and Progression.of_sequence(size, step) is some(terms) {

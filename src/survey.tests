@@ -1,4 +1,4 @@
-import ./reduce { hash_space }
+import sim
 
 type SmallCount = Int where 1 <= it <= 40
 
@@ -14,6 +14,42 @@ fn expect_plain_report(sample: Sample, counts: [BucketCount]) {
 test "a sequence is reported as by the plain count" (size: u8, bits: u8, count: SmallCount) {
   step = u32(each(1, 3)) <<% Int(bits % 32)
   expect_plain_report(:sequence(Int(size) + 1, step), [count, 1024, count, hash_space])
+}
+
+// Reduces the hashes until they're back at 0, and counts each as often as it comes round.
+fn spread_by_repeats(method: Method, size: Int, step: u32, count: BucketCount) -> Spread {
+  var hashes: List<u32> = [0], next = step
+  while next != 0 {
+    hashes.push(next)
+    next = next +% step
+  }
+
+  var by_bucket = Map<u32, Int>()
+  for i, hash in hashes.first_items(size) {
+    by_bucket.get_or_insert(method.bucket(hash, count), 0) += (size - i).ceil_div(hashes.size)
+  }
+
+  all = by_bucket.values()
+  var sum_of_squares: i128 = 0
+  for load in all { sum_of_squares += i128(load) * load }
+  Spread {
+    min_load: if all.size < count { 0 } else { all.min() else never },
+    max_load: all.max() else never,
+    empty_buckets: count - all.size,
+    sum_of_squares,
+  }
+}
+
+test "a sequence of any length is reported with every repeat" (factor: u32, count: SmallCount) {
+  step = factor <<% (22 + Sim.below(10))
+  size = sim.one_of([hash_space + 1, Int.max_value(), hash_space + 1 + Sim.below(1 << 62)])
+  counts: List<BucketCount> = [count, 1 + Sim.below(2000), 1 + Sim.below(hash_space), hash_space]
+  survey = run(:sequence(size, step), counts, 3)
+  for each in counts {
+    for method in reduce.methods_for(each) {
+      expect survey.get(method, each) == spread_by_repeats(method, size, step, each)
+    }
+  }
 }
 
 test "a list is reported as by the plain count" (hashes: List<u32>, counts: List<SmallCount>) {
