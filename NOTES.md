@@ -1,8 +1,7 @@
 # Notes
 
 ## Open questions
-- Should a line from -4294967296 to -2147483649 be read? Adding 4294967296 would give a hash, but no
-  signed 32-bit integer is that low, so rule 6 refuses it for now, as a bad line.
+None.
 
 ## What must always hold
 1. No method ever gives me a bucket that my table doesn't have, for any count from 1 to 2^32.
@@ -11,7 +10,7 @@
    when the last group is short.
 4. If I ask for zero buckets, I'm refused before anything is timed.
 5. The spread that I'm shown counts each of my hashes once, even a repeat, and each bucket, even an
-   empty one.
+   empty one. However long a sequence is, that's exactly what reducing every hash would give.
 6. A line of my file that isn't a 32-bit hash is refused, and never skipped or cut down to fit.
 7. The time that I'm shown for a method and a count was measured for that method and that count.
 8. Repeating or reordering my hashes changes nothing that `--judge` tells me, except the sample's
@@ -21,7 +20,7 @@
 10. A hash gives me the same spread and the same verdict whether it's written signed or unsigned.
     Written both ways in one file, it's a repeat.
 11. A file that doesn't change is accepted or refused, and its first bad line named, just as if each
-    line had been read whole.
+    line had been read whole. Watching for a change or a bad line doesn't slow the read.
 
 ## Other rules
 - The exit code is 2 for a wrong command line, and 1 if the hashes can't be read or the report can't
@@ -34,13 +33,15 @@
   A byte-order mark is dropped at the file's start, and refused elsewhere. A sample with no hashes
   is refused.
 - A decimal hash in a file may have one minus sign, directly before its digits, and `-0` is 0. A plus
-  sign is refused, and so is a sign on a hexadecimal hash.
+  sign is refused, and so is a sign on a hexadecimal hash, and any number below -2147483648.
+- Only README.md warns about signed remainders. The output doesn't.
 - A signed file of 20 million hashes is read in a second or two at most.
 - That a file changed during the read is said in place of any bad line in it. A file that has
   shrunk has changed, even if its time doesn't show it.
 - A sequence wraps around at 2^32. `--step` and `--seed` are 1 by default, and a seed always gives
   the same hashes.
-- A sequence longer than 2^32 takes no longer to judge than one of 2^32.
+- A sequence longer than 2^32 takes no longer to judge than one of 2^32, and finding its spread takes
+  at most a few times as long as for 2^32 hashes with the same step and counts.
 - A spread is what reducing every hash would give, however it's found. Most sequences' spreads come
   from arithmetic, a mask's from modulo's, and a count's from that of a multiple of it. The timed
   loop really runs each method.

@@ -4,6 +4,7 @@ import parallel
 import ./counters { Counters, page_size }
 import ./families { Family }
 import ./groups { Groups }
+import ./laps { Laps }
 import ./model { loads, tally }
 import ./progression { Progression }
 import ./reduce { BucketCount, Method, hash_space }
@@ -103,6 +104,14 @@ pub fn run(sample: Sample, counts: [BucketCount], cores: Int) -> Survey {
     for count in counts {
       for method in counted_methods {
         found.add(method, count, terms.totals(method, count), proof_only(terms.hashes()))
+      }
+    }
+  } else if sample is :sequence(size, step) and size > hash_space {
+    repeating = Laps.of_sequence(size, step)
+    for count in Set.of(counts) {
+      for method in counted_methods {
+        totals = repeating.totals(method, count, min(cores, max_workers))
+        found.add(method, count, totals, proof_only(sample.hashes()))
       }
     }
   } else {

@@ -1,0 +1,388 @@
+// Why a bucket's load is its pile's length for each whole lap, plus the terms that the last
+// reaches.
+part of laps
+
+spec fn Laps.place_of(self, term: Int) -> Int { term * @gap * @inverse % hash_space }
+
+// Which term the hash at this index is.
+spec fn Laps.term_at(self, index: Int) -> Int { index * (@step / @gap) % @terms }
+
+// How often a term is among the first `size` hashes.
+spec fn Laps.repeats(self, term: Int, size: Int) -> Int {
+  opaque
+  size / @terms + Int(@place_of(term) < size % @terms * @gap)
+}
+
+proof fn scaling_keeps_the_remainder(all: Laps, number: Int) {
+  require number >= 0
+  claim number * all.gap % hash_space == number % all.terms * all.gap
+
+  division_is_unique(number * all.gap, hash_space, number / all.terms, number % all.terms * all.gap)
+}
+
+proof fn remainder_multiplies(a: Int, b: Int, divisor: Int) {
+  require a >= 0, b >= 0, divisor >= 1
+  claim a % divisor * b % divisor == a * b % divisor
+
+  rest = a % divisor * b
+  division_is_unique(a * b, divisor, a / divisor * b + rest / divisor, rest % divisor)
+}
+
+proof fn hash_is_a_term(all: Laps, index: Int) {
+  require index >= 0
+  claim 0 <= all.term_at(index) < all.terms
+  claim index * all.step % hash_space == all.term_at(index) * all.gap
+
+  prove index * all.step == index * (all.step / all.gap) * all.gap
+
+  scaling_keeps_the_remainder(all, index * (all.step / all.gap))
+}
+
+// Multiplying by both a number and its inverse changes nothing.
+proof fn inverse_undoes(number: Int, a: Int, b: Int, divisor: Int) {
+  require number >= 0, a >= 0, b >= 0, divisor >= 1, a * b % divisor == 1 % divisor
+  claim number * a % divisor * b % divisor == number % divisor
+
+  remainder_multiplies(number * a, b, divisor)
+  remainder_multiplies(a * b, number, divisor)
+  remainder_multiplies(1, number, divisor)
+  prove number * a * b == a * b * number
+}
+
+proof fn term_has_its_turn(all: Laps, term: Int, index: Int) {
+  spec turn = term * all.inverse % all.terms
+
+  require 0 <= term < all.terms, index >= 0
+
+  claim all.place_of(term) == turn * all.gap
+  claim (turn == index % all.terms) == (term == all.term_at(index))
+
+  (factor, inverse) = (Int(all.step / all.gap), Int(all.inverse))
+  prove term * all.gap * inverse == term * inverse * all.gap
+  scaling_keeps_the_remainder(all, term * inverse)
+  scaling_keeps_the_remainder(all, factor * inverse)
+  prove factor * inverse * all.gap == all.step * inverse
+  prove all.step * inverse % hash_space == all.gap
+  prove factor * inverse % all.terms == 1
+  inverse_undoes(index, factor, inverse, all.terms)
+  inverse_undoes(term, inverse, factor, all.terms)
+  remainder_multiplies(index, factor, all.terms)
+}
+
+proof fn one_more_hash(all: Laps, term: Int, size: Int) {
+  require 0 <= term < all.terms, size >= 0
+  claim all.repeats(term, 0) == 0
+  claim all.repeats(term, size + 1) == all.repeats(term, size) + Int(term == all.term_at(size))
+
+  term_has_its_turn(all, term, size)
+  (turn, extra) = (term * all.inverse % all.terms, size % all.terms)
+  prove all.repeats(term, size) == size / all.terms + Int(turn < extra)
+  if extra + 1 < all.terms {
+    division_is_unique(size + 1, all.terms, size / all.terms, extra + 1)
+    prove all.repeats(term, size + 1) == size / all.terms + Int(turn <= extra)
+  } else {
+    division_is_unique(size + 1, all.terms, size / all.terms + 1, 0)
+  }
+}
+
+// Some evenly spaced terms.
+spec data Pile { first: Int, stride: Int, length: Int }
+
+spec fn Pile.has(self, term: Int) -> Bool {
+  @stride >= 1 and @first <= term < @first + @length * @stride and (term - @first) % @stride == 0
+}
+
+spec fn Pile.is_within(self, terms: Int) -> Bool {
+  @first >= 0 and @stride >= 1 and @length >= 0 and @first + (@length - 1) * @stride < terms
+}
+
+// How many of the first `size` hashes are in the pile.
+spec fn Laps.load_of(self, pile: Pile, size: Int) -> Int {
+  decreases pile.length
+
+  if pile.length <= 0 { return 0 }
+  shorter = Pile { ..pile, length: pile.length - 1 }
+  @load_of(shorter, size) + @repeats(pile.first + shorter.length * pile.stride, size)
+}
+
+proof fn places_are_evenly_spaced(all: Laps, first: Int, stride: Int, index: Int) {
+  require first >= 0, stride >= 0, index >= 0
+  claim all.place_of(first + index * stride)
+    == (all.place_of(first) + index * all.place_of(stride)) % hash_space
+
+  (a, b) = (first * all.gap * all.inverse, stride * all.gap * all.inverse)
+  prove (first + index * stride) * all.gap * all.inverse == a + b * index
+  remainder_multiplies(b, index, hash_space)
+}
+
+proof fn places_give_the_load(all: Laps, first: Int, stride: Int, length: Int) {
+  spec last_lap = all.size % all.terms * all.gap
+
+  require first >= 0, stride >= 0, length >= 0
+  decreases length
+
+  claim all.load_of(Pile { first, stride, length }, all.size)
+    == all.size / all.terms * length
+      + strides.number_below(last_lap, all.place_of(first), all.place_of(stride), length)
+
+  if length > 0 {
+    places_give_the_load(all, first, stride, length - 1)
+    places_are_evenly_spaced(all, first, stride, length - 1)
+    unfold all.repeats(first + (length - 1) * stride, all.size)
+  }
+}
+
+proof fn one_more_term(pile: Pile, term: Int) {
+  spec shorter = Pile { ..pile, length: pile.length - 1 }
+
+  require pile.stride >= 1, pile.length >= 1
+
+  claim Int(pile.has(term))
+    == Int(shorter.has(term)) + Int(term == pile.first + shorter.length * pile.stride)
+
+  start = shorter.length * pile.stride
+  if start <= term - pile.first < start + pile.stride {
+    division_is_unique(term - pile.first, pile.stride, shorter.length, term - pile.first - start)
+  }
+}
+
+proof fn one_more_hash_in_pile(all: Laps, pile: Pile, size: Int) {
+  require pile.is_within(all.terms), size >= 0
+  decreases pile.length
+  claim all.load_of(pile, 0) == 0
+  claim all.load_of(pile, size + 1) == all.load_of(pile, size) + Int(pile.has(all.term_at(size)))
+
+  if pile.length > 0 {
+    one_more_hash_in_pile(all, Pile { ..pile, length: pile.length - 1 }, size)
+    one_more_hash(all, pile.first + (pile.length - 1) * pile.stride, size)
+    one_more_term(pile, all.term_at(size))
+  }
+}
+
+spec fn Laps.bucket_of(self, method: Method, count: BucketCount, term: Int) -> Int {
+  opaque
+  method.bucket(u32((term * @gap).floor_mod(hash_space)), count)
+}
+
+proof fn pile_has_the_load(
+  all: Laps,
+  method: Method,
+  count: BucketCount,
+  bucket: Int,
+  pile: Pile,
+  size: Int,
+) {
+  require pile.is_within(all.terms), size >= 0
+  require every term in 0..all.terms {
+    (all.bucket_of(method, count, term) == bucket) == pile.has(term)
+  }
+
+  decreases size
+  claim load(method, sequence_hashes(size, all.step), count, bucket) == all.load_of(pile, size)
+
+  one_more_hash_in_pile(all, pile, max(0, size - 1))
+  if size > 0 {
+    pile_has_the_load(all, method, count, bucket, pile, size - 1)
+    hash_is_a_term(all, size - 1)
+    hashes = sequence_hashes(size, all.step)
+    prove hashes[..size - 1] == sequence_hashes(size - 1, all.step)
+    prove method.bucket(hashes[size - 1], count)
+      == all.bucket_of(method, count, all.term_at(size - 1))
+  }
+}
+
+spec fn Laps.first_term(self, method: Method, piles: BucketCount, index: Int) -> Int {
+  if method is :modulo { index } else { (index * @terms + piles - 1) / piles }
+}
+
+spec fn Laps.pile(self, method: Method, piles: BucketCount, index: Int) -> Pile {
+  first = @first_term(method, piles, index)
+  if method is :modulo {
+    Pile { first, stride: piles, length: (@terms - index + piles - 1) / piles }
+  } else {
+    Pile { first, stride: 1, length: @first_term(method, piles, index + 1) - first }
+  }
+}
+
+spec fn Laps.pile_loads(self, method: Method, piles: BucketCount) -> [Int] {
+  opaque
+
+  claim result.size == piles
+  claim every i in 0..piles { result[i] == @load_of(@pile(method, piles, i), @size) }
+
+  range_list(0, piles).map(i => @load_of(@pile(method, piles, i), @size))
+}
+
+spec fn Laps.pile_of(self, method: Method, piles: BucketCount, term: Int) -> Int {
+  if method is :modulo { term % piles } else { term * piles / @terms }
+}
+
+proof fn pile_has_a_share(all: Laps, method: Method, piles: BucketCount, index: Int) {
+  spec (pile, shortest) = (all.pile(method, piles, index), all.terms / piles)
+
+  require 0 <= index < piles <= all.terms
+
+  claim pile.length
+    == shortest + Int(
+      if method is :modulo {
+        index + shortest * piles < all.terms
+      } else {
+        (pile.first + shortest) * piles < (index + 1) * all.terms
+      }
+    )
+
+  claim pile.length >= 1 and pile.is_within(all.terms)
+}
+
+proof fn pile_has_its_terms(all: Laps, method: Method, piles: BucketCount, index: Int, term: Int) {
+  require 0 <= index < piles <= all.terms, 0 <= term < all.terms
+  claim 0 <= all.pile_of(method, piles, term) < piles
+  claim all.pile(method, piles, index).has(term) == (all.pile_of(method, piles, term) == index)
+
+  if method is :modulo {
+    if term % piles == index {
+      division_is_unique(term - index, piles, term / piles, 0)
+    } else if term >= index and (term - index) % piles == 0 {
+      division_is_unique(term, piles, (term - index) / piles, index)
+    }
+  }
+}
+
+proof fn modulo_repeats_in_turn(gap: u32, count: BucketCount, a: Int, b: Int) {
+  spec period = count / count.gcd(gap)
+
+  require gap >= 1, a >= 0, b >= 0
+
+  claim period >= 1 and (a * gap % count == b * gap % count) == (a % period == b % period)
+
+  common = count.gcd(gap)
+  prove period * common == count and period >= 1
+  prove period * gap == gap / common * count
+  (i, j) = (min(a % period, b % period), max(a % period, b % period))
+  whole_periods_are_dropped(gap, count, period, gap / common, a)
+  whole_periods_are_dropped(gap, count, period, gap / common, b)
+  if i < j and i * gap % count == j * gap % count {
+    progression.no_shorter_period(gap, count, j - i, j * gap / count - i * gap / count)
+  }
+}
+
+proof fn whole_periods_are_dropped(gap: Int, count: Int, period: Int, turns: Int, term: Int) {
+  require gap >= 1, count >= 1, period >= 1, term >= 0, period * gap == turns * count
+  claim term * gap % count == term % period * gap % count
+
+  rest = term % period * gap
+  division_is_unique(term * gap, count, term / period * turns + rest / count, rest % count)
+}
+
+proof fn term_has_a_bucket(all: Laps, method: Method, count: BucketCount, term: Int) {
+  spec bucket = all.bucket_of(method, count, term)
+
+  require method is not :mask, 0 <= term < all.terms
+
+  claim 0 <= bucket < count
+  claim bucket == if method is :modulo { term * all.gap % count } else { term * count / all.terms }
+
+  prove 0 <= term * all.gap < hash_space
+  division_is_unique(
+    term * all.gap * count,
+    hash_space,
+    term * count / all.terms,
+    term * count % all.terms * all.gap,
+  )
+}
+
+proof fn piles_are_buckets(all: Laps, method: Method, count: BucketCount, a: Int, b: Int) {
+  spec piles = all.pile_count(method, count)
+
+  require method is not :mask, 0 <= a < all.terms, 0 <= b < all.terms
+
+  claim (all.bucket_of(method, count, a) == all.bucket_of(method, count, b))
+    == (all.pile_of(method, piles, a) == all.pile_of(method, piles, b))
+
+  term_has_a_bucket(all, method, count, a)
+  term_has_a_bucket(all, method, count, b)
+  if method is :modulo {
+    modulo_repeats_in_turn(all.gap, count, a, b)
+  } else if count > all.terms {
+    prove all.pile_of(method, piles, a) == a and all.pile_of(method, piles, b) == b
+    prove if a < b { a * count / all.terms < b * count / all.terms }
+    prove if b < a { b * count / all.terms < a * count / all.terms }
+  }
+}
+
+// The bucket that a pile's terms share.
+spec fn Laps.home(self, method: Method, count: BucketCount, piles: BucketCount, index: Int) -> Int {
+  opaque
+  @bucket_of(method, count, @first_term(method, piles, index))
+}
+
+proof fn pile_fills_its_home(
+  all: Laps,
+  method: Method,
+  count: BucketCount,
+  piles: BucketCount,
+  index: Int,
+  term: Int,
+) {
+  spec (home, pile) = (all.home(method, count, piles, index), all.pile(method, piles, index))
+
+  require method is not :mask, piles == all.pile_count(method, count)
+  require 0 <= index < piles, 0 <= term < all.terms
+
+  claim 0 <= home < count,
+    0 <= pile.first < all.terms,
+    all.pile_of(method, piles, pile.first) == index
+  claim (all.bucket_of(method, count, term) == home) == (all.pile_of(method, piles, term) == index)
+
+  pile_has_a_share(all, method, piles, index)
+  prove pile.has(pile.first) and pile.first < all.terms
+  pile_has_its_terms(all, method, piles, index, pile.first)
+  term_has_a_bucket(all, method, count, pile.first)
+  piles_are_buckets(all, method, count, term, pile.first)
+}
+
+proof fn piles_give_the_tally(all: Laps, method: Method, count: BucketCount, piles: BucketCount) {
+  spec found = loads(method, sequence_hashes(all.size, all.step), count)
+
+  require method is not :mask, piles == all.pile_count(method, count)
+
+  claim tally(found) == tally(all.pile_loads(method, piles))
+
+  homes = range_list(0, piles).map(i => all.home(method, count, piles, i))
+  prove every i in 0..piles {
+    0 <= homes[i] < count and found[homes[i]] == all.pile_loads(method, piles)[i]
+  } by {
+    pile = all.pile(method, piles, i)
+    pile_fills_its_home(all, method, count, piles, i, 0)
+    pile_has_a_share(all, method, piles, i)
+    prove every term in 0..all.terms {
+      (all.bucket_of(method, count, term) == homes[i]) == pile.has(term)
+    } by {
+      pile_fills_its_home(all, method, count, piles, i, term)
+      pile_has_its_terms(all, method, piles, i, term)
+    }
+
+    pile_has_the_load(all, method, count, homes[i], pile, all.size)
+  }
+
+  prove every j in 0..piles {
+    every i in 0..j { homes[i] != homes[j] }
+  } by {
+    pile_fills_its_home(all, method, count, piles, j, 0)
+    pile_fills_its_home(all, method, count, piles, i, all.first_term(method, piles, j))
+  }
+
+  prove every bucket in 0..count { found[bucket] == 0 or homes.has(bucket) } by {
+    nothing = Pile { first: 0, stride: 1, length: 0 }
+    prove every term in 0..all.terms { all.bucket_of(method, count, term) != bucket } by {
+      index = all.pile_of(method, piles, term)
+      pile_has_its_terms(all, method, piles, 0, term)
+      pile_fills_its_home(all, method, count, piles, index, term)
+      prove homes[index] == bucket
+    }
+
+    pile_has_the_load(all, method, count, bucket, nothing, all.size)
+  }
+
+  model.tally_ignores_places(found, homes, all.pile_loads(method, piles))
+}
