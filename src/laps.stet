@@ -91,8 +91,6 @@ fn Laps.part_totals(self, method: Method, piles: BucketCount, start: Int, end: I
     proof {
       pile_has_a_share(self, method, piles, pile)
       places_give_the_load(self, first, stride, length)
-      model.tally_splits(all, start, pile, pile + 1)
-      model.tally_is_even(all, pile, pile + 1, all[pile])
     }
 
     totals.add(

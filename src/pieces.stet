@@ -82,7 +82,6 @@ pub fn PieceParser.add(edit self, piece: [u8], edit hashes: List<u32>) -> Size {
       read_text(start + text) == read_text(@open_line() + text[size..])
     }
   } by {
-    prove text[..size] == piece[..size]
     texts_read_alike(start, text, size, @open_line())
   }
 
@@ -131,10 +130,7 @@ fn PieceParser.add_run(edit self, bytes: [u8]) -> Size? {
     return if is_bare_prefix(@word) { none } else { size }
   }
 
-  if @ends_in_space and not @word.is_empty() {
-    proof second_word_is_hopeless(@word, bytes[0])
-    return none
-  }
+  if @ends_in_space and not @word.is_empty() { return none }
 
   if bytes[0] == '0' and is_zero_padding(@word) {
     size = bytes.skip(0, "0")

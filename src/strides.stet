@@ -30,7 +30,6 @@ pub inline fn count_below(limit: u32, first: u32, stride: u32, size: Size) -> In
   var below = 0, next = first
   for i in 0..size {
     invariant next == (first + i * stride) % hash_space
-    invariant below == number_below(limit, first, stride, i)
 
     below += Int(next < limit)
     next = next +% stride

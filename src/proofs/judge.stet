@@ -40,13 +40,6 @@ proof fn right_section_keeps_to_the_cap(section: Section, hashes: [u32]) {
   } by {
     prove every load in loads(row.method, hashes, section.count) {
       verdicts.is_within_cap(load, hashes.size, section.count)
-    } by {
-      less_is_within_cap(load, row.max_load, hashes.size, section.count)
     }
   }
-}
-
-proof fn less_is_within_cap(load: Int, more: Int, distinct: Int, count: BucketCount) {
-  require load <= more, verdicts.is_within_cap(more, distinct, count)
-  claim verdicts.is_within_cap(load, distinct, count)
 }

@@ -16,37 +16,23 @@ spec fn Laps.repeats(self, term: Int, size: Int) -> Int {
 proof fn scaling_keeps_the_remainder(all: Laps, number: Int) {
   require number >= 0
   claim number * all.gap % hash_space == number % all.terms * all.gap
-
-  division_is_unique(number * all.gap, hash_space, number / all.terms, number % all.terms * all.gap)
 }
 
 proof fn remainder_multiplies(a: Int, b: Int, divisor: Int) {
   require a >= 0, b >= 0, divisor >= 1
   claim a % divisor * b % divisor == a * b % divisor
-
-  rest = a % divisor * b
-  division_is_unique(a * b, divisor, a / divisor * b + rest / divisor, rest % divisor)
 }
 
 proof fn hash_is_a_term(all: Laps, index: Int) {
   require index >= 0
   claim 0 <= all.term_at(index) < all.terms
   claim index * all.step % hash_space == all.term_at(index) * all.gap
-
-  prove index * all.step == index * (all.step / all.gap) * all.gap
-
-  scaling_keeps_the_remainder(all, index * (all.step / all.gap))
 }
 
 // Multiplying by both a number and its inverse changes nothing.
 proof fn inverse_undoes(number: Int, a: Int, b: Int, divisor: Int) {
   require number >= 0, a >= 0, b >= 0, divisor >= 1, a * b % divisor == 1 % divisor
   claim number * a % divisor * b % divisor == number % divisor
-
-  remainder_multiplies(number * a, b, divisor)
-  remainder_multiplies(a * b, number, divisor)
-  remainder_multiplies(1, number, divisor)
-  prove number * a * b == a * b * number
 }
 
 proof fn term_has_its_turn(all: Laps, term: Int, index: Int) {
@@ -58,13 +44,8 @@ proof fn term_has_its_turn(all: Laps, term: Int, index: Int) {
   claim (turn == index % all.terms) == (term == all.term_at(index))
 
   (factor, inverse) = (Int(all.step / all.gap), Int(all.inverse))
-  prove term * all.gap * inverse == term * inverse * all.gap
-  scaling_keeps_the_remainder(all, term * inverse)
   scaling_keeps_the_remainder(all, factor * inverse)
-  prove factor * inverse * all.gap == all.step * inverse
   prove all.step * inverse % hash_space == all.gap
-  prove factor * inverse % all.terms == 1
-  inverse_undoes(index, factor, inverse, all.terms)
   inverse_undoes(term, inverse, factor, all.terms)
   remainder_multiplies(index, factor, all.terms)
 }
@@ -75,14 +56,6 @@ proof fn one_more_hash(all: Laps, term: Int, size: Int) {
   claim all.repeats(term, size + 1) == all.repeats(term, size) + Int(term == all.term_at(size))
 
   term_has_its_turn(all, term, size)
-  (turn, extra) = (term * all.inverse % all.terms, size % all.terms)
-  prove all.repeats(term, size) == size / all.terms + Int(turn < extra)
-  if extra + 1 < all.terms {
-    division_is_unique(size + 1, all.terms, size / all.terms, extra + 1)
-    prove all.repeats(term, size + 1) == size / all.terms + Int(turn <= extra)
-  } else {
-    division_is_unique(size + 1, all.terms, size / all.terms + 1, 0)
-  }
 }
 
 // Some evenly spaced terms.
@@ -109,10 +82,6 @@ proof fn places_are_evenly_spaced(all: Laps, first: Int, stride: Int, index: Int
   require first >= 0, stride >= 0, index >= 0
   claim all.place_of(first + index * stride)
     == (all.place_of(first) + index * all.place_of(stride)) % hash_space
-
-  (a, b) = (first * all.gap * all.inverse, stride * all.gap * all.inverse)
-  prove (first + index * stride) * all.gap * all.inverse == a + b * index
-  remainder_multiplies(b, index, hash_space)
 }
 
 proof fn places_give_the_load(all: Laps, first: Int, stride: Int, length: Int) {
@@ -128,21 +97,6 @@ proof fn places_give_the_load(all: Laps, first: Int, stride: Int, length: Int) {
   if length > 0 {
     places_give_the_load(all, first, stride, length - 1)
     places_are_evenly_spaced(all, first, stride, length - 1)
-    unfold all.repeats(first + (length - 1) * stride, all.size)
-  }
-}
-
-proof fn one_more_term(pile: Pile, term: Int) {
-  spec shorter = Pile { ..pile, length: pile.length - 1 }
-
-  require pile.stride >= 1, pile.length >= 1
-
-  claim Int(pile.has(term))
-    == Int(shorter.has(term)) + Int(term == pile.first + shorter.length * pile.stride)
-
-  start = shorter.length * pile.stride
-  if start <= term - pile.first < start + pile.stride {
-    division_is_unique(term - pile.first, pile.stride, shorter.length, term - pile.first - start)
   }
 }
 
@@ -155,7 +109,6 @@ proof fn one_more_hash_in_pile(all: Laps, pile: Pile, size: Int) {
   if pile.length > 0 {
     one_more_hash_in_pile(all, Pile { ..pile, length: pile.length - 1 }, size)
     one_more_hash(all, pile.first + (pile.length - 1) * pile.stride, size)
-    one_more_term(pile, all.term_at(size))
   }
 }
 
@@ -185,7 +138,6 @@ proof fn pile_has_the_load(
     pile_has_the_load(all, method, count, bucket, pile, size - 1)
     hash_is_a_term(all, size - 1)
     hashes = sequence_hashes(size, all.step)
-    prove hashes[..size - 1] == sequence_hashes(size - 1, all.step)
     prove method.bucket(hashes[size - 1], count)
       == all.bucket_of(method, count, all.term_at(size - 1))
   }
@@ -239,13 +191,21 @@ proof fn pile_has_its_terms(all: Laps, method: Method, piles: BucketCount, index
   claim 0 <= all.pile_of(method, piles, term) < piles
   claim all.pile(method, piles, index).has(term) == (all.pile_of(method, piles, term) == index)
 
+  // Without these steps, the search is slow and may fail.
   if method is :modulo {
-    if term % piles == index {
-      division_is_unique(term - index, piles, term / piles, 0)
-    } else if term >= index and (term - index) % piles == 0 {
+    if term >= index and (term - index) % piles == 0 {
       division_is_unique(term, piles, (term - index) / piles, index)
     }
+  } else {
+    run_reaches_term(all, piles, index, term)
+    run_reaches_term(all, piles, index + 1, term)
   }
+}
+
+proof fn run_reaches_term(all: Laps, piles: BucketCount, index: Int, term: Int) {
+  require index >= 0, term >= 0
+  claim (all.first_term(:multiply_shift, piles, index) <= term)
+    == (index <= all.pile_of(:multiply_shift, piles, term))
 }
 
 proof fn modulo_repeats_in_turn(gap: u32, count: BucketCount, a: Int, b: Int) {
@@ -256,8 +216,6 @@ proof fn modulo_repeats_in_turn(gap: u32, count: BucketCount, a: Int, b: Int) {
   claim period >= 1 and (a * gap % count == b * gap % count) == (a % period == b % period)
 
   common = count.gcd(gap)
-  prove period * common == count and period >= 1
-  prove period * gap == gap / common * count
   (i, j) = (min(a % period, b % period), max(a % period, b % period))
   whole_periods_are_dropped(gap, count, period, gap / common, a)
   whole_periods_are_dropped(gap, count, period, gap / common, b)
@@ -269,9 +227,6 @@ proof fn modulo_repeats_in_turn(gap: u32, count: BucketCount, a: Int, b: Int) {
 proof fn whole_periods_are_dropped(gap: Int, count: Int, period: Int, turns: Int, term: Int) {
   require gap >= 1, count >= 1, period >= 1, term >= 0, period * gap == turns * count
   claim term * gap % count == term % period * gap % count
-
-  rest = term % period * gap
-  division_is_unique(term * gap, count, term / period * turns + rest / count, rest % count)
 }
 
 proof fn term_has_a_bucket(all: Laps, method: Method, count: BucketCount, term: Int) {
@@ -304,9 +259,7 @@ proof fn piles_are_buckets(all: Laps, method: Method, count: BucketCount, a: Int
   if method is :modulo {
     modulo_repeats_in_turn(all.gap, count, a, b)
   } else if count > all.terms {
-    prove all.pile_of(method, piles, a) == a and all.pile_of(method, piles, b) == b
     prove if a < b { a * count / all.terms < b * count / all.terms }
-    prove if b < a { b * count / all.terms < a * count / all.terms }
   }
 }
 
@@ -335,9 +288,7 @@ proof fn pile_fills_its_home(
   claim (all.bucket_of(method, count, term) == home) == (all.pile_of(method, piles, term) == index)
 
   pile_has_a_share(all, method, piles, index)
-  prove pile.has(pile.first) and pile.first < all.terms
   pile_has_its_terms(all, method, piles, index, pile.first)
-  term_has_a_bucket(all, method, count, pile.first)
   piles_are_buckets(all, method, count, term, pile.first)
 }
 
@@ -376,7 +327,6 @@ proof fn piles_give_the_tally(all: Laps, method: Method, count: BucketCount, pil
     nothing = Pile { first: 0, stride: 1, length: 0 }
     prove every term in 0..all.terms { all.bucket_of(method, count, term) != bucket } by {
       index = all.pile_of(method, piles, term)
-      pile_has_its_terms(all, method, piles, 0, term)
       pile_fills_its_home(all, method, count, piles, index, term)
       prove homes[index] == bucket
     }

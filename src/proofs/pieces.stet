@@ -29,12 +29,6 @@ proof fn first_line_goes_on(start: [u8], rest: [u8]) {
 
   claim read_text(start + rest)
     == read_line(start + rest[..end]).then(read_text(rest[min(end + 1, rest.size)..]))
-
-  text = start + rest
-  prove text.find_or_end('\n') == start.size + end
-  prove text[..start.size + end] == start + rest[..end]
-  prove text[min(start.size + end + 1, text.size)..] == rest[min(end + 1, rest.size)..]
-  unfold read_text(text)
 }
 
 proof fn texts_read_alike(start: [u8], text: [u8], size: Int, kept: [u8]) {
@@ -43,12 +37,8 @@ proof fn texts_read_alike(start: [u8], text: [u8], size: Int, kept: [u8]) {
   claim read_text(start + text) == read_text(kept + text[size..])
 
   (seen, rest) = (start + text[..size], text[size..])
-  prove start + text == seen + rest
-  unfold end_alike(seen, kept)
   first_line_goes_on(seen, rest)
   first_line_goes_on(kept, rest)
-  ending = rest[..rest.find_or_end('\n')]
-  prove read_line(seen + ending) == read_line(kept + ending)
 }
 
 proof fn text_is_refused(start: [u8], text: [u8]) {
@@ -56,10 +46,7 @@ proof fn text_is_refused(start: [u8], text: [u8]) {
   claim read_text(start + text) == refused_line()
 
   (seen, rest) = (start + [text[0]], text[1..])
-  prove start + text == seen + rest
-  unfold is_hopeless(seen)
   first_line_goes_on(seen, rest)
-  prove read_line(seen + rest[..rest.find_or_end('\n')]).is_refused
 }
 
 // The text is empty, or begins with a line feed.
@@ -72,7 +59,6 @@ proof fn line_is_its_word(word: [u8], ends_in_space: Bool, text: [u8]) {
 
   first_line_goes_on(start, text)
   prove start + text[..text.find_or_end('\n')] == start
-  if ends_in_space and word.size > 0 { only_spaces_may_follow(word, [' '], []) }
   prove read_line(start) == read_line(word)
 }
 
@@ -88,7 +74,6 @@ proof fn whole_lines_come_first(piece: [u8], text: [u8]) {
 
   end = format.end_of_whole_lines(piece)
   format.reading_splits(text, end)
-  prove text[..end] == piece[..end]
 }
 
 // Where the spaces at the end begin.
@@ -105,11 +90,6 @@ proof fn leading_spaces_are_trimmed(gap: [u8], rest: [u8]) {
   claim (gap + rest).trim() == rest.trim()
 }
 
-proof fn word_is_not_trimmed(word: [u8], rest: [u8]) {
-  require word.size > 0, has_no_spaces(word)
-  claim (word + rest).trim() == word + rest[..end_of_words(rest)]
-}
-
 proof fn no_hash_has_a_space(word: [u8], at: Int) {
   require 0 <= at < word.size, word[at].is_space()
   claim hash_in(word) is none
@@ -122,14 +102,7 @@ proof fn only_spaces_may_follow(word: [u8], gap: [u8], rest: [u8]) {
     == if are_spaces(rest) { read_line(word) } else { refused_line() }
 
   later = gap + rest
-  prove word + gap + rest == word + later
-  word_is_not_trimmed(word, later)
-  word_is_not_trimmed(word, [])
-  if are_spaces(rest) {
-    prove end_of_words(later) == 0
-  } else {
-    prove end_of_words(rest) > 0
-    prove not later[gap.size + end_of_words(rest) - 1].is_space()
+  if not are_spaces(rest) {
     no_hash_has_a_space(word + later[..end_of_words(later)], word.size)
   }
 }
@@ -142,22 +115,10 @@ proof fn one_space_is_enough(word: [u8], gap: [u8]) {
     read_line(word + gap + rest) == read_line(word + [' '] + rest)
   } by {
     if word.size == 0 {
-      leading_spaces_are_trimmed(gap, rest)
       leading_spaces_are_trimmed([' '], rest)
-      prove word + gap + rest == gap + rest and word + [' '] + rest == [' '] + rest
     } else {
       only_spaces_may_follow(word, gap, rest)
-      only_spaces_may_follow(word, [' '], rest)
     }
-  }
-}
-
-proof fn leading_space_is_dropped(byte: u8) {
-  claim end_alike([' ', byte], [byte])
-
-  prove every rest: [u8] { read_line([' ', byte] + rest) == read_line([byte] + rest) } by {
-    leading_spaces_are_trimmed([' '], [byte] + rest)
-    prove [' ', byte] + rest == [' '] + ([byte] + rest)
   }
 }
 
@@ -166,13 +127,10 @@ proof fn zeros_add_nothing(zeros: [u8], digits: [u8], radix: Int) {
   decreases zeros.size + digits.size
   claim value_of_digits(zeros + digits, radix) == value_of_digits(digits, radix)
 
-  all = zeros + digits
   if digits.size > 0 {
     zeros_add_nothing(zeros, digits[..digits.size - 1], radix)
-    prove all[..all.size - 1] == zeros + digits[..digits.size - 1]
   } else if zeros.size > 0 {
     zeros_add_nothing(zeros[..zeros.size - 1], digits, radix)
-    prove all[..all.size - 1] == zeros[..zeros.size - 1] + digits
   }
 }
 
@@ -194,14 +152,8 @@ proof fn padding_keeps_the_hash(word: [u8], zeros: [u8], tail: [u8]) {
 
   (start, own) = (prefix_size(word), word[prefix_size(word)..])
   radix = if start == 2 { 16 } else { 10 }
-  (long, short) = ((word + zeros + tail)[start..], (word + tail)[start..])
-  prove long == own + zeros + tail and short == own + tail
   zeros_add_nothing(own + zeros, tail, radix)
   zeros_add_nothing(own, tail, radix)
-  prove (any byte in long { digit_of(byte) >= radix })
-    == any byte in tail { digit_of(byte) >= radix }
-  prove (any byte in short { digit_of(byte) >= radix })
-    == any byte in tail { digit_of(byte) >= radix }
 }
 
 proof fn more_zeros_are_dropped(word: [u8], zeros: [u8]) {
@@ -209,8 +161,6 @@ proof fn more_zeros_are_dropped(word: [u8], zeros: [u8]) {
   claim end_alike(word + zeros, word)
 
   prove every rest: [u8] { read_line(word + zeros + rest) == read_line(word + rest) } by {
-    word_is_not_trimmed(word + zeros, rest)
-    word_is_not_trimmed(word, rest)
     padding_keeps_the_hash(word, zeros, rest[..end_of_words(rest)])
   }
 }
@@ -222,8 +172,6 @@ proof fn no_tail_makes_a_hash(word: [u8], tail: [u8]) {
 
   start = prefix_size(word)
   digits = (word + tail)[start..]
-  prove prefix_size(word + tail) == start
-  prove digits[..word.size - start] == word[start..]
   valued_on(digits, if start == 2 { 16 } else { 10 }, word.size - start)
 }
 
@@ -232,7 +180,6 @@ proof fn bad_word_is_hopeless(word: [u8]) {
   claim is_hopeless(word)
 
   prove every rest: [u8] { read_line(word + rest).is_refused } by {
-    word_is_not_trimmed(word, rest)
     no_tail_makes_a_hash(word, rest[..end_of_words(rest)])
   }
 }
@@ -241,21 +188,8 @@ proof fn bare_prefix_is_hopeless(word: [u8], gap: [u8]) {
   require 0 < word.size == prefix_size(word), gap.size > 0, are_spaces(gap)
   claim is_hopeless(word + gap)
 
-  word_is_not_trimmed(word, [])
-  prove read_line(word).is_refused
   prove every rest: [u8] { read_line(word + gap + rest).is_refused } by {
     only_spaces_may_follow(word, gap, rest)
-  }
-}
-
-proof fn second_word_is_hopeless(word: [u8], byte: u8) {
-  require word.size > 0, has_no_spaces(word), not byte.is_space()
-  claim is_hopeless(word + [' '] + [byte])
-
-  prove every rest: [u8] { read_line(word + [' '] + [byte] + rest).is_refused } by {
-    prove not ([byte] + rest)[0].is_space()
-    only_spaces_may_follow(word, [' '], [byte] + rest)
-    prove word + [' '] + [byte] + rest == word + [' '] + ([byte] + rest)
   }
 }
 
@@ -272,7 +206,6 @@ proof fn spaces_follow(word: [u8], ends_in_space: Bool, gap: [u8]) {
   claim if 0 < word.size == prefix_size(word) { is_hopeless(start + [gap[0]]) }
 
   before = line_of([], ends_in_space)
-  prove start + gap == word + (before + gap) and start + [gap[0]] == word + (before + [gap[0]])
   one_space_is_enough(word, before + gap)
   if 0 < word.size == prefix_size(word) { bare_prefix_is_hopeless(word, before + [gap[0]]) }
 }
@@ -285,11 +218,6 @@ proof fn byte_follows(word: [u8], ends_in_space: Bool, byte: u8) {
   claim end_alike(start + [byte], longer)
   claim if longer.size > prefix_size(longer) and hash_in(longer) is none {
     is_hopeless(start + [byte])
-  }
-
-  if ends_in_space {
-    leading_space_is_dropped(byte)
-    prove start + [byte] == [' ', byte] and longer == [byte]
   }
 
   if longer.size > prefix_size(longer) and hash_in(longer) is none { bad_word_is_hopeless(longer) }

@@ -36,13 +36,6 @@ proof fn whole_parts_come_out(
 
   if size > 0 {
     whole_parts_come_out(first, stride, size - 1, divisor, in_first, in_stride)
-    last = first + (size - 1) * stride
-    division_is_unique(
-      first + in_first * divisor + (size - 1) * (stride + in_stride * divisor),
-      divisor,
-      last / divisor + in_first + (size - 1) * in_stride,
-      last % divisor,
-    )
   }
 }
 
@@ -69,10 +62,7 @@ proof fn rows_match_columns(first: Int, stride: Int, size: Int, divisor: Int) {
     (rows, rest) = ((top - stride) / divisor, (top - stride) % divisor)
     if stride > 0 {
       whole_parts_come_out(rest, divisor, rows, stride, 1, 0)
-      if rest + stride < divisor {
-        division_is_unique(top, divisor, rows, rest + stride)
-      } else {
-        division_is_unique(top, divisor, rows + 1, rest + stride - divisor)
+      if rest + stride >= divisor {
         first_quotient_comes_out(rest + stride - divisor, divisor, rows, stride)
       }
     }
