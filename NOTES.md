@@ -26,7 +26,6 @@ None.
 - The exit code is 2 for a wrong command line, and 1 if the hashes can't be read or the report can't
   be written. Those outrank the 3 that `--judge` gives when some count has no method to use.
 - `--time` with `--judge` is a wrong command line, even if it's the default time.
-- The least skewed method is the one with the fewest pairs, even if it's `crowded`.
 - One bad count refuses the whole run. Counts are reported in the order given, repeats included.
 - A file is text, with one hash on each line. Raw 4-byte words aren't read.
 - In a file, blank lines and spaces around a hash are ignored, and a leading zero doesn't mean octal.
@@ -36,7 +35,7 @@ None.
   sign is refused, and so is a sign on a hexadecimal hash, and any number below -2147483648.
 - Only README.md warns about signed remainders. The output doesn't.
 - A signed file of 20 million hashes is read in a second or two at most.
-- That a file changed during the read is said in place of any bad line in it. A file that has
+- If a file changes during the read, the error says so, and names no bad line. A file that has
   shrunk has changed, even if its time doesn't show it.
 - A sequence wraps around at 2^32. `--step` and `--seed` are 1 by default, and a seed always gives
   the same hashes.
@@ -57,4 +56,5 @@ None.
 - No run is refused for its time or its memory. Grouping may take 12 bytes for each bucket: 2^32
   hashes with an odd step of 2654435769, in 2^32 buckets, take 13 GB.
 - A line may be of any length, and is never held whole. It's refused as soon as no ending could make
-  it a hash, even if a pipe has yet to send the rest. Endless spaces or leading zeros are read for ever.
+  it a hash, even if a pipe has yet to send the rest. Endless spaces or leading zeros are read
+  forever.
