@@ -73,6 +73,8 @@ test "a count that's zero or out of range is refused, even after a good one" wit
       expect run_command("{counts} file good")
         == refusal(2, "--buckets must be 1 to 4294967296 (see --help)")
     }
+
+    expect run_command("-b 1024 -b 0 --time 1h random") == run_command("-b 0 file good")
   })
 }
 
@@ -100,7 +102,11 @@ test "there has to be a millisecond to measure in" with scenarios {
 test "a file that can't be used is refused" with scenarios {
   with_tool(() => {
     expect run_command("-b 4 file lost") == refusal(1, "\"lost\": no such file or folder")
+    expect run_command("-b 8 file missing.txt")
+      == refusal(1, "\"missing.txt\": no such file or folder")
     expect run_command("-b 4 file empty") == refusal(1, "the input has no hashes")
+    expect run_command("--judge -b 8 file -", input: "\n \t\r\n\n")
+      == refusal(1, "the input has no hashes")
     expect run_command("-b 4 file bad") == refusal(
       1,
       "line 2: expected a hash from -2147483648 to 4294967295, or from 0x0 to 0xffffffff",
@@ -593,5 +599,119 @@ test "a step or a seed can't be negative" with scenarios {
     expect run_command("-b 4 sequence --step -1")
       == refusal(2, "--step must be from 0 to 4294967295 (see --help)")
     expect run_command("-b 4 random --seed -1") == refusal(2, "--seed is out of range (see --help)")
+  })
+}
+
+test "--judge finds every method fair to random hashes" with scenarios {
+  with_tool(() => {
+    stdout = """
+      5,000 hashes, 5,000 distinct, stuck bits 0x00000000
+
+      1,000 buckets: limit 13,058 pairs
+      method           pairs  max  probes  verdict
+      modulo          12,563   12    3.51  fair
+      multiply-shift  12,739   13    3.55  fair
+      use multiply-shift
+
+      1,024 buckets: limit 12,758 pairs
+      method           pairs  max  probes  verdict
+      modulo          12,210   13    3.44  fair
+      multiply-shift  12,340   13    3.47  fair
+      mask            12,210   13    3.44  fair
+      use mask
+
+      """
+    expect run_command("--judge -b 1000 -b 1024 random -n 5000 --seed 7")
+      == CommandResult { stdout }
+  })
+}
+
+test "--judge takes a short sequence that wraps to land between its hashes" with scenarios {
+  with_tool(() => {
+    stdout = """
+      5,000 hashes, 5,000 distinct, stuck bits 0x00000000
+
+      1,000 buckets: limit 13,058 pairs
+      method           pairs  max  probes  verdict
+      modulo          10,208    8    3.04  fair
+      multiply-shift  10,194    6    3.04  fair
+      use multiply-shift
+
+      1,024 buckets: limit 12,758 pairs
+      method          pairs  max  probes  verdict
+      modulo          9,760    5    2.95  fair
+      multiply-shift  9,926    6    2.99  fair
+      mask            9,760    5    2.95  fair
+      use mask
+
+      4,294,967,295 buckets: limit 2 pairs
+      method          pairs  max  probes  verdict
+      modulo              0    1    1.00  fair
+      multiply-shift      0    1    1.00  fair
+      use multiply-shift
+
+      """
+    counts = "-b 1000 -b 1024 -b 4294967295"
+    expect run_command("--judge {counts} sequence -n 5000 --step 2654435769")
+      == CommandResult { stdout }
+  })
+}
+
+test "--judge finds one distinct hash in a sequence with a step of 0" with scenarios {
+  with_tool(() => {
+    stdout = """
+      1,000 hashes, 1 distinct, stuck bits 0xffffffff
+
+      8 buckets: limit 2 pairs
+      method          pairs  max  probes  verdict
+      modulo              0    1    1.00  unknown
+      multiply-shift      0    1    1.00  unknown
+      mask                0    1    1.00  unknown
+      too few hashes or buckets to judge
+
+      """
+    expect run_command("--judge -b 8 sequence -n 1000 --step 0")
+      == CommandResult { exit_code: 3, stdout }
+  })
+}
+
+test "--judge reads a dump from Windows, and repeats a count that's repeated" with scenarios {
+  with_tool(() => {
+    stdout = """
+      20 hashes, 20 distinct, stuck bits 0x0000000f
+
+      16 buckets: limit 30 pairs
+      method          pairs  max  probes  verdict
+      modulo            190   20    10.5  skewed
+      multiply-shift      4    2    1.20  fair
+      mask              190   20    10.5  skewed
+      use multiply-shift
+
+      7 buckets: limit 53 pairs
+      method          pairs  max  probes  verdict
+      modulo             20    4    2.00  fair
+      multiply-shift     19    3    1.95  fair
+      use multiply-shift
+
+      16 buckets: limit 30 pairs
+      method          pairs  max  probes  verdict
+      modulo            190   20    10.5  skewed
+      multiply-shift      4    2    1.20  fair
+      mask              190   20    10.5  skewed
+      use multiply-shift
+
+      """
+    lines = List.filled_by(20, i => "0x{(u32(i + 1) *% 0x9e37_79b0).hex(8)}\r\n".upper_ascii())
+    write_file("dump.txt", "\u{feff}" + lines.join(""))
+    expect run_command("--judge -b 16 -b 7 -b 16 file dump.txt") == CommandResult { stdout }
+  })
+}
+
+test "a byte-order mark is refused after the first line" with scenarios {
+  with_tool(() => {
+    expect run_command("-b 8 file -", input: "\u{feff}1\n\u{feff}2\n3\n") == refusal(
+      1,
+      "line 2: expected a hash from -2147483648 to 4294967295, or from 0x0 to 0xffffffff",
+    )
   })
 }
