@@ -1,12 +1,11 @@
-// Finds the spreads for all of a run's counts, by the quickest way that suits the sample. Whichever
-// it takes, the report shows what the plain count in spread.stet would have it show.
+// Finds the spreads for all of a run's counts, in the ways that plan.stet chooses. Whichever those
+// are, the report shows what the plain count in spread.stet would have it show.
 import parallel
 import ./counters { Counters, page_size }
 import ./families { Family }
 import ./groups { Groups }
-import ./laps { Laps }
 import ./model { loads, tally }
-import ./progression { Progression }
+import ./plan { Way }
 import ./reduce { BucketCount, Method, hash_space }
 import ./samples { Sample }
 import ./spread { Spread }
@@ -38,7 +37,12 @@ pub fn Survey.get(self, method: Method, count: BucketCount) -> Spread {
   @spreads.get((counted, count)) else panic("every count was surveyed")
 }
 
-// The totals that have been found so far. Each is exact, and so counts every hash once.
+// Whether `get` has an answer for this count.
+pub spec fn Survey.has(self, count: BucketCount) -> Bool {
+  @spreads.has((:modulo, count)) and @spreads.has((:multiply_shift, count))
+}
+
+// The totals that have been counted in tables so far. Each is exact, and so counts every hash once.
 type Found { totals: Map<(Method, BucketCount), Totals> = Map(), hashes: ProofOnly<List<u32>> }
   claim every key, totals in @totals {
     totals.tally() == tally(loads(key.0, @hashes, key.1)) and totals.hashes == @hashes.size
@@ -70,17 +74,8 @@ const max_workers = 8
 // Fewer hashes than this aren't worth starting a thread for.
 const min_hashes_per_worker = 1 << 16
 
-// With more buckets for each hash than this, sorting the hashes is quicker than reading the table.
-const max_buckets_per_hash = 128
-
 // Tables share a pass over the hashes while together they have at most this many buckets.
 const max_buckets_per_pass = 1 << 22
-
-// A larger table than this falls out of a core's cache, so it pays to group the hashes first.
-const max_cached_buckets = 1 << 21
-
-// But the groups take 3 bytes for each hash, and a worker's table only about 1 for each bucket.
-const max_grouped_hashes_per_bucket = 4
 
 pub fn run(sample: Sample, counts: [BucketCount], cores: Int) -> Survey {
   require cores >= 1
@@ -91,7 +86,7 @@ pub fn run(sample: Sample, counts: [BucketCount], cores: Int) -> Survey {
   claim before spread.measure(_, measured, _) { measured.size() < 1 << 25 }
 
   // However long a sequence is, no more than 2^32 of its hashes are counted one by one.
-  claim before count_all(_, _, _, _) {
+  claim before count_all(_, _, _, _, _) {
     if sample is :sequence(size, _) { size <= hash_space }
   }
 
@@ -99,47 +94,52 @@ pub fn run(sample: Sample, counts: [BucketCount], cores: Int) -> Survey {
     if sample is :sequence(size, _) { size <= hash_space }
   }
 
-  var found = Found { hashes: proof_only(sample.hashes()) }
-  if sample is :sequence(size, step) and Progression.of_sequence(size, step) is some(terms) {
-    for count in counts {
-      for method in counted_methods {
-        found.add(method, count, terms.totals(method, count), proof_only(terms.hashes()))
-      }
+  ways = plan.choose(sample, counts)
+  workers = min(cores, max_workers)
+
+  // Tables share their work, so they're all counted first.
+  found = count_tables(sample, ways, workers)
+  var spreads = Spreads()
+  for count, way in ways {
+    // Without this, the search is slow.
+    invariant every each in counts {
+      _rest.has(each) or (spreads.has((:modulo, each)) and spreads.has((:multiply_shift, each)))
     }
-  } else if sample is :sequence(size, step) and size > hash_space {
-    repeating = Laps.of_sequence(size, step)
-    for count in Set.of(counts) {
-      for method in counted_methods {
-        totals = repeating.totals(method, count, min(cores, max_workers))
-        found.add(method, count, totals, proof_only(sample.hashes()))
-      }
-    }
-  } else {
-    workers = min(min(cores, max_workers), sample.size().ceil_div(min_hashes_per_worker))
-    dense = counts.filter(count => not is_sparse(sample, count))
-    largest = dense.max() else 0
-    is_worth_grouping = sample is not :grouped(_)
-      and largest > max_cached_buckets
-      and sample.size() <= max_grouped_hashes_per_bucket * largest
-    if is_worth_grouping {
-      grouped = Groups.of(sample, workers)
-      proof groups.piles_hold_the_hashes(grouped)
-      count_all(:grouped(grouped), dense, workers, edit found)
-    } else {
-      count_all(sample, dense, workers, edit found)
+
+    for method in counted_methods {
+      spreads[(method, count)] = find_spread(way, sample, method, count, found, workers)
     }
   }
 
-  settle(sample, counts, found)
+  Survey { spreads, hashes: proof_only(sample.hashes()) }
 }
 
-fn is_sparse(sample: Sample, count: BucketCount) -> Bool {
-  count / max_buckets_per_hash > sample.size()
-}
+fn find_spread(
+  way: Way,
+  sample: Sample,
+  method: Method,
+  count: BucketCount,
+  found: Found,
+  workers: Int,
+) -> Spread {
+  spec all = loads(method, sample.hashes(), count)
+  proved require way.suits(sample), found.hashes == sample.hashes()
+  claim result.describes(all)
 
-// Whether `get` has an answer for this count.
-pub spec fn Survey.has(self, count: BucketCount) -> Bool {
-  @spreads.has((:modulo, count)) and @spreads.has((:multiply_shift, count))
+  totals = match way {
+    :progression(rising) => rising.totals(method, count)
+    :laps(repeating) => repeating.totals(method, count, workers)
+    :sort => return spread.measure(method, sample, count)
+    :sweep | :table => found.totals.get((method, count)) else panic("every table was counted")
+  }
+
+  exact = totals.spread(count)
+  proof {
+    model.loads_add_up(method, sample.hashes(), count)
+    spread.tally_gives_the_spread(exact, all)
+  }
+
+  exact
 }
 
 data Job { method: Method, family: Family }
@@ -154,26 +154,50 @@ fn with_each_method(all: [Family]) -> List<Job> {
   all.flat_map(family => counted_methods.map(method => Job { method, family }))
 }
 
-// If the hashes are grouped, each large count is swept, which also fills the table of one small
-// family that divides it. All other families' tables are counted directly.
-fn count_all(sample: Sample, counts: [BucketCount], workers: Int, edit found: Found) {
-  require workers >= 1
+fn count_tables(sample: Sample, ways: Map<BucketCount, Way>, most_workers: Int) -> Found {
+  require most_workers >= 1
+  claim result.hashes == sample.hashes()
+
+  swept = ways.keys().filter(count => ways.get(count) is some(:sweep))
+  whole = ways.keys().filter(count => ways.get(count) is some(:table))
+  var found = Found { hashes: proof_only(sample.hashes()) }
+  if swept.is_empty() and whole.is_empty() { return found }
+
+  workers = min(most_workers, sample.size().ceil_div(min_hashes_per_worker))
+  if swept.is_empty() or sample is :grouped(_) {
+    count_all(sample, swept, whole, workers, edit found)
+  } else {
+    grouped = Groups.of(sample, workers)
+    proof groups.piles_hold_the_hashes(grouped)
+    count_all(:grouped(grouped), swept, whole, workers, edit found)
+  }
+
+  found
+}
+
+// A sweep also fills the whole table of one family that divides its count. All other families'
+// tables are counted directly.
+fn count_all(
+  sample: Sample,
+  swept: [BucketCount],
+  whole: [BucketCount],
+  workers: Int,
+  edit found: Found,
+) {
+  require workers >= 1, swept.is_empty() or sample is :grouped(_)
   proved require is_permutation(sample.hashes(), found.hashes)
   claim found.hashes == old found.hashes
 
-  :grouped(hashes) = sample else {
-    stream(sample, with_each_method(families.of_counts(counts)), workers, edit found)
-    return
-  }
+  var uncounted = families.of_counts(whole)
+  for count in swept {
+    invariant found.hashes == old found.hashes, every family in uncounted { family.is_sound() }
 
-  proof groups.piles_hold_the_hashes(hashes)
-  var small = families.of_counts(counts.filter(count => count <= max_cached_buckets))
-  for count in Set.of(counts.filter(count => count > max_cached_buckets)) {
-    invariant found.hashes == old found.hashes, every family in small { family.is_sound() }
+    :grouped(hashes) = sample else never
+    proof groups.piles_hold_the_hashes(hashes)
 
     // Folding a page into a table that's smaller than it would take many short steps.
-    index = small.find_where(family => family.size >= page_size and count % family.size == 0)
-    coarser = if index is some(i) { some(small.remove(i)) } else { none }
+    index = uncounted.find_where(family => family.size >= page_size and count % family.size == 0)
+    coarser = if index is some(i) { some(uncounted.remove(i)) } else { none }
     for method in counted_methods {
       outcome = sweep.count(hashes, method, count, coarser?.size, workers)
       found.add(method, count, outcome.totals, proof_only(hashes.hashes()))
@@ -183,7 +207,7 @@ fn count_all(sample: Sample, counts: [BucketCount], workers: Int, edit found: Fo
     }
   }
 
-  stream(sample, with_each_method(small), workers, edit found)
+  stream(sample, with_each_method(uncounted), workers, edit found)
 }
 
 fn stream(sample: Sample, jobs: [Job], workers: Int, edit found: Found) {
@@ -247,34 +271,4 @@ fn folded_totals(
   )
   prove coarser.loads() == loads(method, counted, count)
   coarser.totals()
-}
-
-// Turns totals into spreads, and leaves the sparse tables to the plain count.
-fn settle(sample: Sample, counts: [BucketCount], found: Found) -> Survey {
-  proved require found.hashes == sample.hashes()
-  claim result.hashes == sample.hashes(), every count in counts { result.has(count) }
-
-  var spreads = Spreads()
-  for count in Set.of(counts) {
-    for method in counted_methods {
-      spreads[(method, count)] = found.spread(sample, method, count)
-    }
-  }
-
-  Survey { spreads, hashes: proof_only(sample.hashes()) }
-}
-
-fn Found.spread(self, sample: Sample, method: Method, count: BucketCount) -> Spread {
-  spec all = loads(method, sample.hashes(), count)
-  proved require @hashes == sample.hashes()
-  claim result.describes(all)
-
-  if @totals.get((method, count)) is some(totals) {
-    exact = totals.spread(count)
-    proof spread.tally_gives_the_spread(exact, all)
-    return exact
-  }
-
-  if not is_sparse(sample, count) { panic("only a sparse table is left uncounted") }
-  spread.measure(method, sample, count)
 }
