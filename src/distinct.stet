@@ -2,9 +2,9 @@
 part proofs/distinct
 
 import sorted/numbers
+import ./cycles { Cycle }
 import ./groups { Grouper, Groups }
 import ./model { without_repeats }
-import ./progression
 import ./reduce { hash_space }
 import ./samples { Sample, block_size, sequence_hashes }
 
@@ -19,15 +19,13 @@ pub fn hashes_of(sample: Sample) -> Sample {
   claim is_permutation(result.hashes(), without_repeats(sample.hashes()))
 
   if sample is :sequence(size, step) {
-    proof one_period_has_each_once(size, step, period(step))
-    return :sequence(min(size, period(step)), step)
+    cycle = Cycle.of_sequence(size, step)
+    proof first_lap_has_each_once(cycle)
+    return :sequence(cycle.distinct(), step)
   }
 
   if sample.size() <= max_sorted_hashes { by_sorting(sample) } else { by_marking(sample) }
 }
-
-// How many hashes a sequence has before it's back at 0.
-fn period(step: u32) -> Int { hash_space / hash_space.gcd(step) }
 
 fn by_sorting(sample: Sample) -> Sample {
   claim has_each_once(result.hashes(), sample.hashes())

@@ -4,30 +4,22 @@
 part proofs/laps
 
 import parallel
+import ./cycles { Cycle, period_of }
 import ./model { load, loads, tally }
-import ./progression
 import ./reduce { BucketCount, Method, hash_space }
-import ./samples { SampleSize, sequence_hashes, share }
+import ./samples { sequence_hashes, share }
 import ./strides
 import ./totals { Totals }
 
-// The distinct hashes are `terms` multiples of `gap`. Multiplying one by `inverse` gives its turn
-// within a lap, times `gap`.
-pub type Laps {
-  pub readonly size: SampleSize,
-  pub readonly step: u32,
-  gap: u32,
-  terms: BucketCount,
-  inverse: u32,
-} where gap >= 1, step *% inverse == gap
-  claim @terms * @gap == hash_space, @step % @gap == 0
+// A lap's hashes are numbered from the lowest, so a term is a hash divided by the gap. Multiplying
+// a hash by `inverse` gives its turn within a lap, times the gap.
+pub type Laps { pub readonly cycle: Cycle, inverse: u32 } where cycle.step *% inverse == cycle.gap
 
-pub fn Laps.of_sequence(size: SampleSize, step: u32) -> Laps {
-  require step > 0
-  claim result.size == size, result.step == step
+pub fn Laps.new(cycle: Cycle) -> Laps {
+  require cycle.step > 0
+  claim result.cycle == cycle
 
-  gap = u32(hash_space.gcd(step))
-  Laps { size, step, gap, terms: hash_space / gap, inverse: inverse_of(step / gap) }
+  Laps { cycle, inverse: inverse_of(cycle.step / u32(cycle.gap)) }
 }
 
 // Newton's method. An odd number is its own inverse in its last 3 bits, and each round doubles
@@ -40,7 +32,7 @@ fn inverse_of(odd: u32) -> u32 {
 
 pub fn Laps.totals(self, method: Method, count: BucketCount, workers: Int) -> Totals {
   require method is not :mask, workers >= 1
-  claim result.tally() == tally(loads(method, sequence_hashes(@size, @step), count))
+  claim result.tally() == tally(loads(method, @cycle.hashes(), count))
 
   piles = @pile_count(method, count)
   parts = parallel.filled_by(workers, worker => {
@@ -62,29 +54,29 @@ pub fn Laps.totals(self, method: Method, count: BucketCount, workers: Int) -> To
 
 // A pile is the terms that share a bucket.
 fn Laps.pile_count(self, method: Method, count: BucketCount) -> BucketCount {
-  min(@terms, if method is :modulo { count / count.gcd(@gap) } else { count })
+  min(@cycle.period, if method is :modulo { period_of(@cycle.gap, count) } else { count })
 }
 
 // Modulo deals the terms to the piles in turn, and multiply-shift gives each pile a run of them.
 // Either way, a pile's terms are evenly spaced, and two piles' lengths differ by at most one.
 fn Laps.part_totals(self, method: Method, piles: BucketCount, start: Int, end: Int) -> Totals {
   spec all = @pile_loads(method, piles)
-  require 0 <= start <= end <= piles <= @terms
+  require 0 <= start <= end <= piles <= @cycle.period
   claim result.tally() == tally(all[start..end])
 
   is_dealt = method is :modulo
-  (whole_laps, last_lap) = (@size / @terms, u32(@size % @terms * @gap))
-  (shortest, stride) = (@terms / piles, if is_dealt { piles } else { 1 })
-  var first = if is_dealt { start } else { Int((i128(start) * @terms + piles - 1) / piles) }
+  last_lap = u32(@cycle.extra * @cycle.gap)
+  (shortest, stride) = (@cycle.period / piles, if is_dealt { piles } else { 1 })
+  var first = if is_dealt { start } else { Int((i128(start) * @cycle.period + piles - 1) / piles) }
   var totals = Totals {}
   for pile in start..end {
     invariant first == @first_term(method, piles, pile), totals.tally() == tally(all[start..pile])
 
     // Dividing for each pile would take several times as long.
     is_longer = if is_dealt {
-      first + shortest * piles < @terms
+      first + shortest * piles < @cycle.period
     } else {
-      i128(first + shortest) * piles < i128(pile + 1) * @terms
+      i128(first + shortest) * piles < i128(pile + 1) * @cycle.period
     }
 
     length = shortest + Int(is_longer)
@@ -94,7 +86,7 @@ fn Laps.part_totals(self, method: Method, piles: BucketCount, start: Int, end: I
     }
 
     totals.add(
-      whole_laps * length + strides.count_below(last_lap, @place(first), @place(stride), length)
+      @cycle.laps * length + strides.count_below(last_lap, @place(first), @place(stride), length)
     )
     first += if is_dealt { 1 } else { length }
   }
@@ -106,5 +98,5 @@ fn Laps.part_totals(self, method: Method, piles: BucketCount, start: Int, end: I
 inline fn Laps.place(self, term: Int) -> u32 {
   claim if term >= 0 { result == @place_of(term) }
 
-  u32.wrap(term) *% @gap *% @inverse
+  u32.wrap(term) *% u32(@cycle.gap) *% @inverse
 }

@@ -1,10 +1,11 @@
 import sim
 import ./plain { plain_totals }
+import ./samples { SampleSize }
 
 fn expect_plain_totals(size: SampleSize, step: u32, count: BucketCount, workers: Int) {
   hashes = List.filled_by(size, i => u32.wrap(i) *% step)
   for method in [Method.modulo, Method.multiply_shift] {
-    expect Laps.of_sequence(size, step).totals(method, count, workers)
+    expect Laps.new(Cycle.of_sequence(size, step)).totals(method, count, workers)
       == plain_totals(method, hashes, count)
   }
 }

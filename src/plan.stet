@@ -1,5 +1,6 @@
 // Chooses the way to find each count's spread. Every way gives the same figures, so the choice only
 // affects time and memory. survey.stet carries it out.
+import ./cycles { Cycle }
 import ./laps { Laps }
 import ./progression { Progression }
 import ./reduce { BucketCount, hash_space }
@@ -37,13 +38,15 @@ fn way_for(sample: Sample, count: BucketCount, has_groups: Bool) -> Way {
   claim result.suits(sample)
 
   if sample is :sequence(size, step) {
+    cycle = Cycle.of_sequence(size, step)
+
     // This takes a few steps, whatever the size and the count.
-    if Progression.of_sequence(size, step) is some(rising) { return :progression(rising) }
+    if Progression.of_cycle(cycle) is some(rising) { return :progression(rising) }
 
     // Laps would be right for a shorter sequence too. But it visits every bucket that a whole lap
     // would reach, which may be billions for a handful of hashes. So it's kept for the sizes at
     // which counting would take ever longer.
-    if size > hash_space { return :laps(Laps.of_sequence(size, step)) }
+    if size > hash_space { return :laps(Laps.new(cycle)) }
   }
 
   if count / max_buckets_per_hash > sample.size() { return :sort }
@@ -58,8 +61,8 @@ fn is_worth_grouping(sample: Sample, count: BucketCount) -> Bool {
 // Whether the arithmetic is for this sample, or the sample is short enough to be counted this way.
 pub spec fn Way.suits(self, sample: Sample) -> Bool {
   match self {
-    :progression(rising) => rising.hashes() == sample.hashes()
-    :laps(repeating) => samples.sequence_hashes(repeating.size, repeating.step) == sample.hashes()
+    :progression(rising) => rising.cycle.hashes() == sample.hashes()
+    :laps(repeating) => repeating.cycle.hashes() == sample.hashes()
     :sort => sample.size() < 1 << 25
     :sweep | :table => sample is not :sequence(_, _) or sample.size() <= hash_space
   }

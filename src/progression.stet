@@ -1,46 +1,39 @@
 // Works out a sequence's loads by arithmetic, in a time that doesn't depend on its size.
 part proofs/progression
 
+import ./cycles { Cycle, period_of }
 import ./model { even_tally, load, loads, tally }
 import ./reduce { BucketCount, Method, hash_space }
-import ./samples { SampleSize, sequence_hashes }
 import ./totals { Totals }
 
-// The hashes 0, step, 2 * step and so on, of which there are `terms`, all below 2^32. Each occurs
-// `laps` times, and the first `extra` of them once more.
-pub type Progression { step: Int, terms: Int, laps: Int, extra: Int }
-  where step >= 1, 0 <= extra < terms, laps >= 1
-  claim (@terms - 1) * @step < hash_space
-
-pub spec fn Progression.hashes(self) -> [u32] {
-  opaque
-  range_list(0, @laps * @terms + @extra).map(index => @term(index % @terms))
-}
-
-spec fn Progression.term(self, index: Int) -> u32 { u32((index * @step).floor_mod(hash_space)) }
+// A sequence whose hashes rise until its lap ends. Its terms are its distinct hashes: 0, rise,
+// 2 * rise and so on. `rise` is the step, but is 2^32 for a step of 0, so that it can be divided
+// by.
+pub type Progression { pub readonly cycle: Cycle, rise: Int } where 1 <= rise <= hash_space
+  claim @rise % hash_space == @cycle.step, (@cycle.distinct() - 1) * @rise < hash_space
 
 // Returns none if the sequence wraps around to land between its earlier hashes.
-pub fn Progression.of_sequence(size: SampleSize, step: u32) -> Progression? {
-  claim if result is some(found) { found.hashes() == sequence_hashes(size, step) }
+pub fn Progression.of_cycle(cycle: Cycle) -> Progression? {
+  claim if result is some(found) { found.cycle == cycle }
 
-  gap = if step == 0 { hash_space } else { Int(step) }
-  terms = min(size, hash_space.ceil_div(gap))
-  if size > terms and hash_space % gap != 0 { return none }
-  found = Progression { step: gap, terms, laps: size / terms, extra: size % terms }
-  proof is_the_sequence(found, size, step)
-  found
+  rise = if cycle.step == 0 { hash_space } else { Int(cycle.step) }
+  if cycle.distinct() > hash_space.ceil_div(rise) { return none }
+  Progression { cycle, rise }
 }
+
+fn Progression.terms(self) -> Int { @cycle.distinct() }
 
 pub fn Progression.totals(self, method: Method, count: BucketCount) -> Totals {
   require method is not :mask
-  claim result.tally() == tally(loads(method, @hashes(), count))
+  claim result.tally() == tally(loads(method, @cycle.hashes(), count))
 
+  proof is_the_sequence(self)
   if method is :modulo {
-    proof modulo_deals_in_turn(self, count, count / count.gcd(@step))
-    @in_turn(count / count.gcd(@step))
-  } else if @step >= hash_space.ceil_div(count) {
+    proof modulo_deals_in_turn(self, count, period_of(@rise, count))
+    @in_turn(period_of(@rise, count))
+  } else if @rise >= hash_space.ceil_div(count) {
     proof wide_steps_deal_in_turn(self, count)
-    @in_turn(@terms)  // A step is at least a bucket wide, so each term has a bucket to itself.
+    @in_turn(@terms())  // A step is at least a bucket wide, so each term has a bucket to itself.
   } else {
     @in_runs(count)
   }
@@ -51,20 +44,20 @@ fn Progression.in_turn(self, buckets: Int) -> Totals {
   proved require buckets >= 1
   claim result.tally() == tally(@dealt(buckets))
 
-  (more_terms, more_extra) = (@terms % buckets, @extra % buckets)
+  (more_terms, more_extra) = (@terms() % buckets, @cycle.extra % buckets)
   edges = [0, min(more_terms, more_extra), max(more_terms, more_extra), buckets]
   var totals = Totals {}
   for i in 0..3 {
     invariant totals.tally() == tally(@dealt(buckets)[..edges[i]])
 
-    terms = @terms / buckets + Int(edges[i] < more_terms)
-    extra = @extra / buckets + Int(edges[i] < more_extra)
+    terms = @terms() / buckets + Int(edges[i] < more_terms)
+    extra = @cycle.extra / buckets + Int(edges[i] < more_extra)
     proof {
-      model.tally_is_even(@dealt(buckets), edges[i], edges[i + 1], @laps * terms + extra)
+      model.tally_is_even(@dealt(buckets), edges[i], edges[i + 1], @cycle.laps * terms + extra)
       model.tally_splits(@dealt(buckets), 0, edges[i], edges[i + 1])
     }
 
-    totals.add(@laps * terms + extra, edges[i + 1] - edges[i])
+    totals.add(@cycle.laps * terms + extra, edges[i + 1] - edges[i])
   }
 
   totals
@@ -75,13 +68,13 @@ fn Progression.in_turn(self, buckets: Int) -> Totals {
 fn Progression.in_runs(self, count: BucketCount) -> Totals {
   claim result.tally() == tally(loads(:multiply_shift, @hashes(), count))
 
-  middle = Int(Method.multiply_shift.bucket(u32(@extra * @step), count))
-  last = Int(Method.multiply_shift.bucket(u32((@terms - 1) * @step), count))
+  middle = Int(Method.multiply_shift.bucket(u32(min(@cycle.extra, @terms() - 1) * @rise), count))
+  last = Int(Method.multiply_shift.bucket(u32((@terms() - 1) * @rise), count))
   proof runs_have_five_parts(self, count, middle, last)
-  var totals = @whole_runs(0, middle, @laps + Int(@extra > 0), count)
+  var totals = @whole_runs(0, middle, @cycle.laps + Int(@cycle.extra > 0), count)
   totals.add(@load(middle, count))
   if last > middle {
-    totals.merge(@whole_runs(middle + 1, last, @laps, count))
+    totals.merge(@whole_runs(middle + 1, last, @cycle.laps, count))
     totals.add(@load(last, count))
   }
 
@@ -111,14 +104,14 @@ fn Progression.load(self, bucket: Int, count: BucketCount) -> Int {
 
   proof load_is_a_run(self, count, bucket)
   (start, end) = (@terms_before(bucket, count), @terms_before(bucket + 1, count))
-  @laps * (end - start) + (min(end, @extra) - min(start, @extra))
+  @cycle.laps * (end - start) + (min(end, @cycle.extra) - min(start, @cycle.extra))
 }
 
 // How many terms multiply-shift puts in the buckets before this one.
 fn Progression.terms_before(self, bucket: Int, count: BucketCount) -> Int {
   proved require bucket >= 0
-  claim result == min(@terms, @run_start(bucket, count))
+  claim result == min(@terms(), @run_start(bucket, count))
 
-  width = i128(@step) * count
-  min(@terms, Int((i128(bucket) * hash_space + width - 1) / width))
+  width = i128(@rise) * count
+  min(@terms(), Int((i128(bucket) * hash_space + width - 1) / width))
 }

@@ -1,8 +1,13 @@
 import sim
 import ./plain { as_float, plain_totals }
+import ./samples { SampleSize }
+
+fn progression_of(size: SampleSize, step: u32) -> Progression? {
+  Progression.of_cycle(Cycle.of_sequence(size, step))
+}
 
 fn expect_plain_totals(size: SampleSize, step: u32, count: BucketCount) {
-  terms = Progression.of_sequence(size, step) else panic("the sequence is a progression")
+  terms = progression_of(size, step) else panic("the sequence is a progression")
   hashes = List.filled_by(size, i => u32.wrap(i) *% step)
   for method in [Method.modulo, Method.multiply_shift] {
     expect terms.totals(method, count) == plain_totals(method, hashes, count)
@@ -36,13 +41,13 @@ test "the smallest and largest steps and counts" {
 }
 
 test "a sequence that wraps to land between its hashes is left to be counted" {
-  expect Progression.of_sequence(3, 0x6000_0000) is not none
-  expect Progression.of_sequence(4, 0x6000_0000) is none
+  expect progression_of(3, 0x6000_0000) is not none
+  expect progression_of(4, 0x6000_0000) is none
 }
 
 test "the longest sequence doesn't overflow" {
   (count, step) = (each(1, 1000, hash_space), u32(each(0, 1, 64)))
-  terms = Progression.of_sequence(Int.max_value(), step) else panic("it wraps onto itself")
+  terms = progression_of(Int.max_value(), step) else panic("it wraps onto itself")
   totals = terms.totals(each(Method.modulo, Method.multiply_shift), count)
   expect totals.hashes == Int.max_value()
   expect as_float(totals.spread(count).deviation(:sequence(totals.hashes, step), count)) >= 0.0

@@ -2,20 +2,20 @@
 // reaches.
 part of laps
 
-spec fn Laps.place_of(self, term: Int) -> Int { term * @gap * @inverse % hash_space }
+spec fn Laps.place_of(self, term: Int) -> Int { term * @cycle.gap * @inverse % hash_space }
 
 // Which term the hash at this index is.
-spec fn Laps.term_at(self, index: Int) -> Int { index * (@step / @gap) % @terms }
+spec fn Laps.term_at(self, index: Int) -> Int { index * (@cycle.step / @cycle.gap) % @cycle.period }
 
 // How often a term is among the first `size` hashes.
 spec fn Laps.repeats(self, term: Int, size: Int) -> Int {
   opaque
-  size / @terms + Int(@place_of(term) < size % @terms * @gap)
+  size / @cycle.period + Int(@place_of(term) < size % @cycle.period * @cycle.gap)
 }
 
 proof fn scaling_keeps_the_remainder(all: Laps, number: Int) {
   require number >= 0
-  claim number * all.gap % hash_space == number % all.terms * all.gap
+  claim number * all.cycle.gap % hash_space == number % all.cycle.period * all.cycle.gap
 }
 
 proof fn remainder_multiplies(a: Int, b: Int, divisor: Int) {
@@ -25,8 +25,8 @@ proof fn remainder_multiplies(a: Int, b: Int, divisor: Int) {
 
 proof fn hash_is_a_term(all: Laps, index: Int) {
   require index >= 0
-  claim 0 <= all.term_at(index) < all.terms
-  claim index * all.step % hash_space == all.term_at(index) * all.gap
+  claim 0 <= all.term_at(index) < all.cycle.period
+  claim index * all.cycle.step % hash_space == all.term_at(index) * all.cycle.gap
 }
 
 // Multiplying by both a number and its inverse changes nothing.
@@ -36,22 +36,22 @@ proof fn inverse_undoes(number: Int, a: Int, b: Int, divisor: Int) {
 }
 
 proof fn term_has_its_turn(all: Laps, term: Int, index: Int) {
-  spec turn = term * all.inverse % all.terms
+  spec turn = term * all.inverse % all.cycle.period
 
-  require 0 <= term < all.terms, index >= 0
+  require 0 <= term < all.cycle.period, index >= 0
 
-  claim all.place_of(term) == turn * all.gap
-  claim (turn == index % all.terms) == (term == all.term_at(index))
+  claim all.place_of(term) == turn * all.cycle.gap
+  claim (turn == index % all.cycle.period) == (term == all.term_at(index))
 
-  (factor, inverse) = (Int(all.step / all.gap), Int(all.inverse))
+  (factor, inverse) = (Int(all.cycle.step / all.cycle.gap), Int(all.inverse))
   scaling_keeps_the_remainder(all, factor * inverse)
-  prove all.step * inverse % hash_space == all.gap
-  inverse_undoes(term, inverse, factor, all.terms)
-  remainder_multiplies(index, factor, all.terms)
+  prove all.cycle.step * inverse % hash_space == all.cycle.gap
+  inverse_undoes(term, inverse, factor, all.cycle.period)
+  remainder_multiplies(index, factor, all.cycle.period)
 }
 
 proof fn one_more_hash(all: Laps, term: Int, size: Int) {
-  require 0 <= term < all.terms, size >= 0
+  require 0 <= term < all.cycle.period, size >= 0
   claim all.repeats(term, 0) == 0
   claim all.repeats(term, size + 1) == all.repeats(term, size) + Int(term == all.term_at(size))
 
@@ -85,13 +85,13 @@ proof fn places_are_evenly_spaced(all: Laps, first: Int, stride: Int, index: Int
 }
 
 proof fn places_give_the_load(all: Laps, first: Int, stride: Int, length: Int) {
-  spec last_lap = all.size % all.terms * all.gap
+  spec last_lap = all.cycle.extra * all.cycle.gap
 
   require first >= 0, stride >= 0, length >= 0
   decreases length
 
-  claim all.load_of(Pile { first, stride, length }, all.size)
-    == all.size / all.terms * length
+  claim all.load_of(Pile { first, stride, length }, all.cycle.size)
+    == all.cycle.laps * length
       + strides.number_below(last_lap, all.place_of(first), all.place_of(stride), length)
 
   if length > 0 {
@@ -101,7 +101,7 @@ proof fn places_give_the_load(all: Laps, first: Int, stride: Int, length: Int) {
 }
 
 proof fn one_more_hash_in_pile(all: Laps, pile: Pile, size: Int) {
-  require pile.is_within(all.terms), size >= 0
+  require pile.is_within(all.cycle.period), size >= 0
   decreases pile.length
   claim all.load_of(pile, 0) == 0
   claim all.load_of(pile, size + 1) == all.load_of(pile, size) + Int(pile.has(all.term_at(size)))
@@ -114,7 +114,7 @@ proof fn one_more_hash_in_pile(all: Laps, pile: Pile, size: Int) {
 
 spec fn Laps.bucket_of(self, method: Method, count: BucketCount, term: Int) -> Int {
   opaque
-  method.bucket(u32((term * @gap).floor_mod(hash_space)), count)
+  method.bucket(u32((term * @cycle.gap).floor_mod(hash_space)), count)
 }
 
 proof fn pile_has_the_load(
@@ -125,32 +125,33 @@ proof fn pile_has_the_load(
   pile: Pile,
   size: Int,
 ) {
-  require pile.is_within(all.terms), size >= 0
-  require every term in 0..all.terms {
+  require pile.is_within(all.cycle.period), size >= 0
+  require every term in 0..all.cycle.period {
     (all.bucket_of(method, count, term) == bucket) == pile.has(term)
   }
 
   decreases size
-  claim load(method, sequence_hashes(size, all.step), count, bucket) == all.load_of(pile, size)
+  claim load(method, sequence_hashes(size, all.cycle.step), count, bucket)
+    == all.load_of(pile, size)
 
   one_more_hash_in_pile(all, pile, max(0, size - 1))
   if size > 0 {
     pile_has_the_load(all, method, count, bucket, pile, size - 1)
     hash_is_a_term(all, size - 1)
-    hashes = sequence_hashes(size, all.step)
+    hashes = sequence_hashes(size, all.cycle.step)
     prove method.bucket(hashes[size - 1], count)
       == all.bucket_of(method, count, all.term_at(size - 1))
   }
 }
 
 spec fn Laps.first_term(self, method: Method, piles: BucketCount, index: Int) -> Int {
-  if method is :modulo { index } else { (index * @terms + piles - 1) / piles }
+  if method is :modulo { index } else { (index * @cycle.period + piles - 1) / piles }
 }
 
 spec fn Laps.pile(self, method: Method, piles: BucketCount, index: Int) -> Pile {
   first = @first_term(method, piles, index)
   if method is :modulo {
-    Pile { first, stride: piles, length: (@terms - index + piles - 1) / piles }
+    Pile { first, stride: piles, length: (@cycle.period - index + piles - 1) / piles }
   } else {
     Pile { first, stride: 1, length: @first_term(method, piles, index + 1) - first }
   }
@@ -160,34 +161,34 @@ spec fn Laps.pile_loads(self, method: Method, piles: BucketCount) -> [Int] {
   opaque
 
   claim result.size == piles
-  claim every i in 0..piles { result[i] == @load_of(@pile(method, piles, i), @size) }
+  claim every i in 0..piles { result[i] == @load_of(@pile(method, piles, i), @cycle.size) }
 
-  range_list(0, piles).map(i => @load_of(@pile(method, piles, i), @size))
+  range_list(0, piles).map(i => @load_of(@pile(method, piles, i), @cycle.size))
 }
 
 spec fn Laps.pile_of(self, method: Method, piles: BucketCount, term: Int) -> Int {
-  if method is :modulo { term % piles } else { term * piles / @terms }
+  if method is :modulo { term % piles } else { term * piles / @cycle.period }
 }
 
 proof fn pile_has_a_share(all: Laps, method: Method, piles: BucketCount, index: Int) {
-  spec (pile, shortest) = (all.pile(method, piles, index), all.terms / piles)
+  spec (pile, shortest) = (all.pile(method, piles, index), all.cycle.period / piles)
 
-  require 0 <= index < piles <= all.terms
+  require 0 <= index < piles <= all.cycle.period
 
   claim pile.length
     == shortest + Int(
       if method is :modulo {
-        index + shortest * piles < all.terms
+        index + shortest * piles < all.cycle.period
       } else {
-        (pile.first + shortest) * piles < (index + 1) * all.terms
+        (pile.first + shortest) * piles < (index + 1) * all.cycle.period
       }
     )
 
-  claim pile.length >= 1 and pile.is_within(all.terms)
+  claim pile.length >= 1 and pile.is_within(all.cycle.period)
 }
 
 proof fn pile_has_its_terms(all: Laps, method: Method, piles: BucketCount, index: Int, term: Int) {
-  require 0 <= index < piles <= all.terms, 0 <= term < all.terms
+  require 0 <= index < piles <= all.cycle.period, 0 <= term < all.cycle.period
   claim 0 <= all.pile_of(method, piles, term) < piles
   claim all.pile(method, piles, index).has(term) == (all.pile_of(method, piles, term) == index)
 
@@ -208,48 +209,32 @@ proof fn run_reaches_term(all: Laps, piles: BucketCount, index: Int, term: Int) 
     == (index <= all.pile_of(:multiply_shift, piles, term))
 }
 
-proof fn modulo_repeats_in_turn(gap: u32, count: BucketCount, a: Int, b: Int) {
-  spec period = count / count.gcd(gap)
-
-  require gap >= 1, a >= 0, b >= 0
-
-  claim period >= 1 and (a * gap % count == b * gap % count) == (a % period == b % period)
-
-  common = count.gcd(gap)
-  (i, j) = (min(a % period, b % period), max(a % period, b % period))
-  whole_periods_are_dropped(gap, count, period, gap / common, a)
-  whole_periods_are_dropped(gap, count, period, gap / common, b)
-  if i < j and i * gap % count == j * gap % count {
-    progression.no_shorter_period(gap, count, j - i, j * gap / count - i * gap / count)
-  }
-}
-
-proof fn whole_periods_are_dropped(gap: Int, count: Int, period: Int, turns: Int, term: Int) {
-  require gap >= 1, count >= 1, period >= 1, term >= 0, period * gap == turns * count
-  claim term * gap % count == term % period * gap % count
-}
-
 proof fn term_has_a_bucket(all: Laps, method: Method, count: BucketCount, term: Int) {
   spec bucket = all.bucket_of(method, count, term)
 
-  require method is not :mask, 0 <= term < all.terms
+  require method is not :mask, 0 <= term < all.cycle.period
 
   claim 0 <= bucket < count
-  claim bucket == if method is :modulo { term * all.gap % count } else { term * count / all.terms }
+  claim bucket
+    == if method is :modulo {
+      term * all.cycle.gap % count
+    } else {
+      term * count / all.cycle.period
+    }
 
-  prove 0 <= term * all.gap < hash_space
+  prove 0 <= term * all.cycle.gap < hash_space
   division_is_unique(
-    term * all.gap * count,
+    term * all.cycle.gap * count,
     hash_space,
-    term * count / all.terms,
-    term * count % all.terms * all.gap,
+    term * count / all.cycle.period,
+    term * count % all.cycle.period * all.cycle.gap,
   )
 }
 
 proof fn piles_are_buckets(all: Laps, method: Method, count: BucketCount, a: Int, b: Int) {
   spec piles = all.pile_count(method, count)
 
-  require method is not :mask, 0 <= a < all.terms, 0 <= b < all.terms
+  require method is not :mask, 0 <= a < all.cycle.period, 0 <= b < all.cycle.period
 
   claim (all.bucket_of(method, count, a) == all.bucket_of(method, count, b))
     == (all.pile_of(method, piles, a) == all.pile_of(method, piles, b))
@@ -257,9 +242,9 @@ proof fn piles_are_buckets(all: Laps, method: Method, count: BucketCount, a: Int
   term_has_a_bucket(all, method, count, a)
   term_has_a_bucket(all, method, count, b)
   if method is :modulo {
-    modulo_repeats_in_turn(all.gap, count, a, b)
-  } else if count > all.terms {
-    prove if a < b { a * count / all.terms < b * count / all.terms }
+    cycles.repeats_each_period(all.cycle.gap, count, a, b)
+  } else if count > all.cycle.period {
+    prove if a < b { a * count / all.cycle.period < b * count / all.cycle.period }
   }
 }
 
@@ -280,10 +265,10 @@ proof fn pile_fills_its_home(
   spec (home, pile) = (all.home(method, count, piles, index), all.pile(method, piles, index))
 
   require method is not :mask, piles == all.pile_count(method, count)
-  require 0 <= index < piles, 0 <= term < all.terms
+  require 0 <= index < piles, 0 <= term < all.cycle.period
 
   claim 0 <= home < count,
-    0 <= pile.first < all.terms,
+    0 <= pile.first < all.cycle.period,
     all.pile_of(method, piles, pile.first) == index
   claim (all.bucket_of(method, count, term) == home) == (all.pile_of(method, piles, term) == index)
 
@@ -293,7 +278,7 @@ proof fn pile_fills_its_home(
 }
 
 proof fn piles_give_the_tally(all: Laps, method: Method, count: BucketCount, piles: BucketCount) {
-  spec found = loads(method, sequence_hashes(all.size, all.step), count)
+  spec found = loads(method, all.cycle.hashes(), count)
 
   require method is not :mask, piles == all.pile_count(method, count)
 
@@ -306,14 +291,14 @@ proof fn piles_give_the_tally(all: Laps, method: Method, count: BucketCount, pil
     pile = all.pile(method, piles, i)
     pile_fills_its_home(all, method, count, piles, i, 0)
     pile_has_a_share(all, method, piles, i)
-    prove every term in 0..all.terms {
+    prove every term in 0..all.cycle.period {
       (all.bucket_of(method, count, term) == homes[i]) == pile.has(term)
     } by {
       pile_fills_its_home(all, method, count, piles, i, term)
       pile_has_its_terms(all, method, piles, i, term)
     }
 
-    pile_has_the_load(all, method, count, homes[i], pile, all.size)
+    pile_has_the_load(all, method, count, homes[i], pile, all.cycle.size)
   }
 
   prove every j in 0..piles {
@@ -325,13 +310,13 @@ proof fn piles_give_the_tally(all: Laps, method: Method, count: BucketCount, pil
 
   prove every bucket in 0..count { found[bucket] == 0 or homes.has(bucket) } by {
     nothing = Pile { first: 0, stride: 1, length: 0 }
-    prove every term in 0..all.terms { all.bucket_of(method, count, term) != bucket } by {
+    prove every term in 0..all.cycle.period { all.bucket_of(method, count, term) != bucket } by {
       index = all.pile_of(method, piles, term)
       pile_fills_its_home(all, method, count, piles, index, term)
       prove homes[index] == bucket
     }
 
-    pile_has_the_load(all, method, count, bucket, nothing, all.size)
+    pile_has_the_load(all, method, count, bucket, nothing, all.cycle.size)
   }
 
   model.tally_ignores_places(found, homes, all.pile_loads(method, piles))

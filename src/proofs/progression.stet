@@ -1,13 +1,23 @@
 // Why a progression's arithmetic gives the loads that counting its hashes would.
 part of progression
 
-proof fn is_the_sequence(all: Progression, size: Int, step: u32) {
-  require size == all.laps * all.terms + all.extra
-  require all.step == if step == 0 { hash_space } else { Int(step) }
-  require size == all.terms or all.terms * all.step == hash_space
-  claim all.hashes() == sequence_hashes(size, step)
+// The sequence, as its terms lap after lap.
+spec fn Progression.hashes(self) -> [u32] {
+  opaque
+  range_list(0, @cycle.laps * @terms() + @cycle.extra).map(index => @term(index % @terms()))
+}
 
-  prove every i in 0..size { all.term(i % all.terms) == i * step % hash_space }
+spec fn Progression.term(self, index: Int) -> u32 { u32((index * @rise).floor_mod(hash_space)) }
+
+proof fn is_the_sequence(all: Progression) {
+  claim all.hashes() == all.cycle.hashes()
+
+  cycle = all.cycle
+  prove cycle.size == cycle.laps * all.terms() + cycle.extra
+  prove every i in 0..cycle.size { all.term(i % all.terms()) == i * cycle.step % hash_space } by {
+    prove i % all.terms() == i % cycle.period
+    cycles.repeats_each_period(cycle.step, hash_space, i, i % cycle.period)
+  }
 }
 
 // How many of the first terms land in this bucket.
@@ -18,10 +28,10 @@ spec fn Progression.hits(self, method: Method, count: BucketCount, bucket: Int, 
 
 proof fn load_by_laps(all: Progression, method: Method, count: BucketCount, bucket: Int) {
   claim load(method, all.hashes(), count, bucket)
-    == all.laps * all.hits(method, count, bucket, all.terms)
-      + all.hits(method, count, bucket, all.extra)
+    == all.cycle.laps * all.hits(method, count, bucket, all.terms())
+      + all.hits(method, count, bucket, all.cycle.extra)
 
-  load_so_far(all, method, count, bucket, all.laps, all.extra)
+  load_so_far(all, method, count, bucket, all.cycle.laps, all.cycle.extra)
 }
 
 proof fn load_so_far(
@@ -32,16 +42,16 @@ proof fn load_so_far(
   laps: Int,
   extra: Int,
 ) {
-  require laps >= 0, 0 <= extra <= all.terms, laps * all.terms + extra <= all.hashes().size
+  require laps >= 0, 0 <= extra <= all.terms(), laps * all.terms() + extra <= all.hashes().size
   decreases (laps, extra)
-  claim load(method, all.hashes()[..laps * all.terms + extra], count, bucket)
-    == laps * all.hits(method, count, bucket, all.terms) + all.hits(method, count, bucket, extra)
+  claim load(method, all.hashes()[..laps * all.terms() + extra], count, bucket)
+    == laps * all.hits(method, count, bucket, all.terms()) + all.hits(method, count, bucket, extra)
 
   if extra > 0 {
     load_so_far(all, method, count, bucket, laps, extra - 1)
-    index_splits(laps, extra - 1, all.terms)
+    index_splits(laps, extra - 1, all.terms())
   } else if laps > 0 {
-    load_so_far(all, method, count, bucket, laps - 1, all.terms)
+    load_so_far(all, method, count, bucket, laps - 1, all.terms())
   }
 }
 
@@ -56,7 +66,8 @@ spec fn hand(cards: Int, players: Int, player: Int) -> Int {
 spec fn Progression.dealt(self, buckets: Int) -> [Int] {
   require buckets >= 1
 
-  range_list(0, buckets).map(i => @laps * hand(@terms, buckets, i) + hand(@extra, buckets, i))
+  range_list(0, buckets)
+    .map(i => @cycle.laps * hand(@terms(), buckets, i) + hand(@cycle.extra, buckets, i))
 }
 
 // Whether the method deals the terms to these different buckets in turn.
@@ -66,7 +77,7 @@ spec fn Progression.deals_to(self, method: Method, count: BucketCount, places: [
     and (every j in 0..places.size {
       every i in 0..j { places[i] != places[j] }
     })
-    and (every i in 0..@terms { method.bucket(@term(i), count) == places[i % places.size] })
+    and (every i in 0..@terms() { method.bucket(@term(i), count) == places[i % places.size] })
 }
 
 proof fn hits_are_a_hand(
@@ -77,7 +88,7 @@ proof fn hits_are_a_hand(
   turn: Int,
   terms: Int,
 ) {
-  require all.deals_to(method, count, places), 0 <= turn < places.size, 0 <= terms <= all.terms
+  require all.deals_to(method, count, places), 0 <= turn < places.size, 0 <= terms <= all.terms()
   decreases terms
   claim all.hits(method, count, places[turn], terms) == hand(terms, places.size, turn)
 
@@ -92,7 +103,7 @@ proof fn others_get_no_hits(
   bucket: Int,
   terms: Int,
 ) {
-  require all.deals_to(method, count, places), not places.has(bucket), 0 <= terms <= all.terms
+  require all.deals_to(method, count, places), not places.has(bucket), 0 <= terms <= all.terms()
   decreases terms
   claim all.hits(method, count, bucket, terms) == 0
 
@@ -112,33 +123,30 @@ proof fn dealing_gives_the_tally(
 
   found = loads(method, all.hashes(), count)
   prove every turn in 0..places.size { found[places[turn]] == all.dealt(places.size)[turn] } by {
-    hits_are_a_hand(all, method, count, places, turn, all.terms)
-    hits_are_a_hand(all, method, count, places, turn, all.extra)
+    hits_are_a_hand(all, method, count, places, turn, all.terms())
+    hits_are_a_hand(all, method, count, places, turn, all.cycle.extra)
   }
 
   prove every bucket in 0..count { found[bucket] == 0 or places.has(bucket) } by {
     load_by_laps(all, method, count, bucket)
-    others_get_no_hits(all, method, count, places, bucket, all.terms)
+    others_get_no_hits(all, method, count, places, bucket, all.terms())
   }
 
   model.tally_ignores_places(found, places, all.dealt(places.size))
 }
 
 proof fn modulo_deals_in_turn(all: Progression, count: BucketCount, period: Int) {
-  require period == count / count.gcd(all.step)
+  require period == period_of(all.rise, count)
   claim period >= 1 and tally(loads(:modulo, all.hashes(), count)) == tally(all.dealt(period))
 
-  step = all.step
-  common = count.gcd(step)
-  places = range_list(0, period).map(i => i * step % count)
-  prove period * common == count and period >= 1
+  places = range_list(0, period).map(i => i * all.rise % count)
   prove every j in 0..period {
     every i in 0..j { places[i] != places[j] }
   } by {
-    no_shorter_period(step, count, j - i, j * step / count - i * step / count)
+    cycles.repeats_each_period(all.rise, count, i, j)
   }
 
-  prove every i in 0..all.terms {
+  prove every i in 0..all.terms() {
     Method.modulo.bucket(all.term(i), count) == places[i % period]
   } by {
     term_is_a_multiple(all, i)
@@ -148,30 +156,17 @@ proof fn modulo_deals_in_turn(all: Progression, count: BucketCount, period: Int)
 }
 
 proof fn term_is_a_multiple(all: Progression, index: Int) {
-  require 0 <= index < all.terms
-  claim all.term(index) == index * all.step
-}
-
-// This is Euclid's argument: if some steps come back to bucket 0, so do `count % steps` of them.
-pub proof fn no_shorter_period(step: Int, count: BucketCount, steps: Int, turns: Int) {
-  require 1 <= step <= Int.max_value(), steps >= 1, steps * step == turns * count
-  decreases steps
-  claim steps * count.gcd(step) >= count
-
-  times = count / steps
-  if count % steps == 0 {
-    division_is_unique(step, times, turns, 0)
-  } else {
-    no_shorter_period(step, count, count % steps, step - times * turns)
-  }
+  require 0 <= index < all.terms()
+  claim all.term(index) == index * all.rise
 }
 
 proof fn wide_steps_deal_in_turn(all: Progression, count: BucketCount) {
-  require all.step * count >= hash_space
-  claim tally(loads(:multiply_shift, all.hashes(), count)) == tally(all.dealt(all.terms))
+  require all.rise * count >= hash_space
+  claim tally(loads(:multiply_shift, all.hashes(), count)) == tally(all.dealt(all.terms()))
 
-  places = range_list(0, all.terms).map(i => Int(Method.multiply_shift.bucket(all.term(i), count)))
-  prove every j in 0..all.terms {
+  places =
+    range_list(0, all.terms()).map(i => Int(Method.multiply_shift.bucket(all.term(i), count)))
+  prove every j in 0..all.terms() {
     every i in 0..j { places[i] != places[j] }
   } by {
     term_is_a_multiple(all, i)
@@ -182,11 +177,11 @@ proof fn wide_steps_deal_in_turn(all: Progression, count: BucketCount) {
 
 // The first term that multiply-shift would put in this bucket or a later one.
 spec fn Progression.run_start(self, bucket: Int, count: BucketCount) -> Int {
-  (bucket * hash_space + @step * count - 1) / (@step * count)
+  (bucket * hash_space + @rise * count - 1) / (@rise * count)
 }
 
 proof fn term_reaches_bucket(all: Progression, count: BucketCount, index: Int, bucket: Int) {
-  require 0 <= index < all.terms, bucket >= 0
+  require 0 <= index < all.terms(), bucket >= 0
   claim (Method.multiply_shift.bucket(all.term(index), count) >= bucket)
     == (index >= all.run_start(bucket, count))
 }
@@ -200,10 +195,10 @@ proof fn run_has_a_share(all: Progression, count: BucketCount, bucket: Int) {
   claim 0 <= all.shortest_run(count) <= length <= all.shortest_run(count) + 1
 }
 
-spec fn Progression.shortest_run(self, count: BucketCount) -> Int { hash_space / (@step * count) }
+spec fn Progression.shortest_run(self, count: BucketCount) -> Int { hash_space / (@rise * count) }
 
 proof fn hits_are_a_run(all: Progression, count: BucketCount, bucket: Int, terms: Int) {
-  require bucket >= 0, 0 <= terms <= all.terms
+  require bucket >= 0, 0 <= terms <= all.terms()
   decreases terms
   claim all.hits(:multiply_shift, count, bucket, terms)
     == min(terms, all.run_start(bucket + 1, count)) - min(terms, all.run_start(bucket, count))
@@ -221,11 +216,11 @@ proof fn load_is_a_run(all: Progression, count: BucketCount, bucket: Int) {
   spec start = all.run_start(bucket, count)
   spec end = all.run_start(bucket + 1, count)
   claim load(:multiply_shift, all.hashes(), count, bucket)
-    == all.laps * (min(all.terms, end) - min(all.terms, start))
-      + (min(all.extra, end) - min(all.extra, start))
+    == all.cycle.laps * (min(all.terms(), end) - min(all.terms(), start))
+      + (min(all.cycle.extra, end) - min(all.cycle.extra, start))
 
   load_by_laps(all, :multiply_shift, count, bucket)
-  hits_are_a_run(all, count, bucket, all.extra)
+  hits_are_a_run(all, count, bucket, all.cycle.extra)
 }
 
 // Whether the terms fill each of these buckets' runs, and occur `repeats` times.
@@ -237,21 +232,22 @@ spec fn Progression.are_whole_runs(
   count: BucketCount,
 ) -> Bool {
   every bucket in start..end {
-    @run_start(bucket + 1, count) <= @terms
+    @run_start(bucket + 1, count) <= @terms()
       and load(:multiply_shift, @hashes(), count, bucket)
         == repeats * (@run_start(bucket + 1, count) - @run_start(bucket, count))
   }
 }
 
 proof fn runs_have_five_parts(all: Progression, count: BucketCount, middle: Int, last: Int) {
-  require middle == Method.multiply_shift.bucket(u32(all.extra * all.step), count)
-  require last == Method.multiply_shift.bucket(u32((all.terms - 1) * all.step), count)
+  require middle
+    == Method.multiply_shift.bucket(u32(min(all.cycle.extra, all.terms() - 1) * all.rise), count)
+  require last == Method.multiply_shift.bucket(u32((all.terms() - 1) * all.rise), count)
 
   spec found = loads(:multiply_shift, all.hashes(), count)
   spec to_middle = tally(found[0..middle]).plus(even_tally(found[middle], 1))
   claim middle <= last
-  claim all.are_whole_runs(0, middle, all.laps + Int(all.extra > 0), count)
-  claim all.are_whole_runs(middle + 1, last, all.laps, count)
+  claim all.are_whole_runs(0, middle, all.cycle.laps + Int(all.cycle.extra > 0), count)
+  claim all.are_whole_runs(middle + 1, last, all.cycle.laps, count)
   claim tally(found)
     == if last == middle {
       to_middle
@@ -260,7 +256,7 @@ proof fn runs_have_five_parts(all: Progression, count: BucketCount, middle: Int,
     }
 
   prove every bucket in middle + 1..last {
-    all.are_whole_runs(bucket, bucket + 1, all.laps, count)
+    all.are_whole_runs(bucket, bucket + 1, all.cycle.laps, count)
   } by {
     load_by_place(all, count, middle, last, bucket)
   }
@@ -275,22 +271,27 @@ proof fn runs_have_five_parts(all: Progression, count: BucketCount, middle: Int,
 }
 
 proof fn load_by_place(all: Progression, count: BucketCount, middle: Int, last: Int, bucket: Int) {
-  require middle == Method.multiply_shift.bucket(u32(all.extra * all.step), count)
-  require last == Method.multiply_shift.bucket(u32((all.terms - 1) * all.step), count)
+  require middle
+    == Method.multiply_shift.bucket(u32(min(all.cycle.extra, all.terms() - 1) * all.rise), count)
+  require last == Method.multiply_shift.bucket(u32((all.terms() - 1) * all.rise), count)
   require bucket >= 0
 
   spec found = load(:multiply_shift, all.hashes(), count, bucket)
   spec length = all.run_start(bucket + 1, count) - all.run_start(bucket, count)
   claim middle <= last
-  claim if bucket < last { all.run_start(bucket + 1, count) <= all.terms }
-  claim if bucket < middle { all.extra > 0 and found == (all.laps + 1) * length }
-  claim if middle < bucket < last { found == all.laps * length }
+  claim if bucket < last { all.run_start(bucket + 1, count) <= all.terms() }
+  claim if bucket < middle {
+    all.cycle.extra > 0 and found == (all.cycle.laps + 1) * length
+  }
+
+  claim if middle < bucket < last { found == all.cycle.laps * length }
   claim if bucket > last { found == 0 }
 
-  term_is_a_multiple(all, all.extra)
-  term_reaches_bucket(all, count, all.extra, bucket)
-  term_reaches_bucket(all, count, all.extra, bucket + 1)
-  term_reaches_bucket(all, count, all.terms - 1, bucket + 1)
+  edge = min(all.cycle.extra, all.terms() - 1)
+  term_is_a_multiple(all, edge)
+  term_reaches_bucket(all, count, edge, bucket)
+  term_reaches_bucket(all, count, edge, bucket + 1)
+  term_reaches_bucket(all, count, all.terms() - 1, bucket + 1)
   load_is_a_run(all, count, bucket)
 }
 
@@ -355,7 +356,7 @@ proof fn runs_by_their_sum(
   longer_runs: Int,
 ) {
   spec terms =
-    min(all.terms, all.run_start(end, count)) - min(all.terms, all.run_start(start, count))
+    min(all.terms(), all.run_start(end, count)) - min(all.terms(), all.run_start(start, count))
 
   require 0 <= start < end <= count, repeats >= 1, all.are_whole_runs(start, end, repeats, count)
   require shorter == terms / (end - start), longer_runs == terms % (end - start)
