@@ -12,14 +12,20 @@ import ./strides
 import ./totals { Totals }
 
 // A lap's hashes are numbered from the lowest, so a term is a hash divided by the gap. Multiplying
-// a hash by `inverse` gives its turn within a lap, times the gap.
-pub type Laps { pub readonly cycle: Cycle, inverse: u32 } where cycle.step *% inverse == cycle.gap
+// a hash by `inverse` gives its place, and the last, short lap reaches the places below `last_lap`.
+pub type Laps { pub readonly cycle: Cycle, inverse: u32, last_lap: u32 }
+  where cycle.step *% inverse == cycle.gap
+  claim @last_lap == @cycle.extra * @cycle.gap
 
 pub fn Laps.new(cycle: Cycle) -> Laps {
   require cycle.step > 0
   claim result.cycle == cycle
 
-  Laps { cycle, inverse: inverse_of(cycle.step / u32(cycle.gap)) }
+  Laps {
+    cycle,
+    inverse: inverse_of(cycle.step / u32(cycle.gap)),
+    last_lap: u32(cycle.extra * cycle.gap),
+  }
 }
 
 // Newton's method. An odd number is its own inverse in its last 3 bits, and each round doubles
@@ -34,67 +40,88 @@ pub fn Laps.totals(self, method: Method, count: BucketCount, workers: Int) -> To
   require method is not :mask, workers >= 1
   claim result.tally() == tally(loads(method, @cycle.hashes(), count))
 
-  piles = @pile_count(method, count)
+  chains = @chain_count(method, count)
   parts = parallel.filled_by(workers, worker => {
-    @part_totals(method, piles, share(piles, worker, workers), share(piles, worker + 1, workers))
+    (start, end) = (share(chains, worker, workers), share(chains, worker + 1, workers))
+    if method is :modulo { @in_turn(chains, start, end) } else { @in_runs(chains, start, end) }
   })
 
-  spec all = @pile_loads(method, piles)
+  spec all = @chain_loads(method, chains)
   var totals = Totals {}
   for i, part in parts {
-    invariant totals.tally() == tally(all[..i * piles / workers])
+    invariant totals.tally() == tally(all[..i * chains / workers])
 
-    proof model.tally_splits(all, 0, i * piles / workers, (i + 1) * piles / workers)
+    proof model.tally_splits(all, 0, i * chains / workers, (i + 1) * chains / workers)
     totals.merge(part)
   }
 
-  proof piles_give_the_tally(self, method, count, piles)
+  proof chains_give_the_tally(self, method, count, chains)
   totals
 }
 
-// A pile is the terms that share a bucket.
-fn Laps.pile_count(self, method: Method, count: BucketCount) -> BucketCount {
+// A chain is the terms that share a bucket. Under either method they're evenly spaced, and two
+// chains' lengths differ by at most one.
+fn Laps.chain_count(self, method: Method, count: BucketCount) -> BucketCount {
   min(@cycle.period, if method is :modulo { period_of(@cycle.gap, count) } else { count })
 }
 
-// Modulo deals the terms to the piles in turn, and multiply-shift gives each pile a run of them.
-// Either way, a pile's terms are evenly spaced, and two piles' lengths differ by at most one.
-fn Laps.part_totals(self, method: Method, piles: BucketCount, start: Int, end: Int) -> Totals {
-  spec all = @pile_loads(method, piles)
-  require 0 <= start <= end <= piles <= @cycle.period
+// Modulo deals the terms to the chains in turn.
+fn Laps.in_turn(self, chains: BucketCount, start: Int, end: Int) -> Totals {
+  spec all = @chain_loads(:modulo, chains)
+  require 0 <= start <= end <= chains <= @cycle.period
   claim result.tally() == tally(all[start..end])
 
-  is_dealt = method is :modulo
-  last_lap = u32(@cycle.extra * @cycle.gap)
-  (shortest, stride) = (@cycle.period / piles, if is_dealt { piles } else { 1 })
-  var first = if is_dealt { start } else { Int((i128(start) * @cycle.period + piles - 1) / piles) }
+  (shortest, longer_chains) = (@cycle.period / chains, @cycle.period % chains)
   var totals = Totals {}
-  for pile in start..end {
-    invariant first == @first_term(method, piles, pile), totals.tally() == tally(all[start..pile])
+  for chain in start..end {
+    invariant totals.tally() == tally(all[start..chain])
 
-    // Dividing for each pile would take several times as long.
-    is_longer = if is_dealt {
-      first + shortest * piles < @cycle.period
-    } else {
-      i128(first + shortest) * piles < i128(pile + 1) * @cycle.period
-    }
-
-    length = shortest + Int(is_longer)
-    proof {
-      pile_has_a_share(self, method, piles, pile)
-      places_give_the_load(self, first, stride, length)
-    }
-
-    totals.add(
-      @cycle.laps * length + strides.count_below(last_lap, @place(first), @place(stride), length)
-    )
-    first += if is_dealt { 1 } else { length }
+    proof chain_has_a_share(self, :modulo, chains, chain)
+    totals.add(@load(chain, chains, shortest + Int(chain < longer_chains)))
   }
 
   totals
 }
 
-// A term's turn within a lap, times `gap`.
+// Multiply-shift gives each chain a run of neighboring terms.
+fn Laps.in_runs(self, chains: BucketCount, start: Int, end: Int) -> Totals {
+  spec all = @chain_loads(:multiply_shift, chains)
+  require 0 <= start <= end <= chains <= @cycle.period
+  claim result.tally() == tally(all[start..end])
+
+  (shortest, longer_chains) = (@cycle.period / chains, @cycle.period % chains)
+  var first = Int((i128(start) * @cycle.period + chains - 1) / chains)
+
+  // How far `first` was rounded up, times `chains`. Dividing for each chain would take several
+  // times as long.
+  var rounding = Int(i128(first) * chains - i128(start) * @cycle.period)
+  var totals = Totals {}
+  for chain in start..end {
+    invariant first == @first_term(:multiply_shift, chains, chain)
+    invariant 0 <= rounding < chains, rounding == first * chains - chain * @cycle.period
+    invariant totals.tally() == tally(all[start..chain])
+
+    is_longer = rounding < longer_chains
+    length = shortest + Int(is_longer)
+    proof chain_has_a_share(self, :multiply_shift, chains, chain)
+    totals.add(@load(first, 1, length))
+    first += length
+    rounding += Int(is_longer) * chains - longer_chains
+  }
+
+  totals
+}
+
+// How many of the sequence's hashes are in the chain.
+inline fn Laps.load(self, first: Int, stride: Int, length: Size) -> Int {
+  proved require first >= 0, stride >= 0
+  claim result == @load_of(Chain { first, stride, length }, @cycle.size)
+
+  proof places_give_the_load(self, first, stride, length)
+  @cycle.laps * length + strides.count_below(@last_lap, @place(first), @place(stride), length)
+}
+
+// A term's turn within a lap, times the gap.
 inline fn Laps.place(self, term: Int) -> u32 {
   claim if term >= 0 { result == @place_of(term) }
 

@@ -1,4 +1,4 @@
-// Why a bucket's load is its pile's length for each whole lap, plus the terms that the last
+// Why a bucket's load is its chain's length for each whole lap, plus the terms that the last
 // reaches.
 part of laps
 
@@ -59,23 +59,23 @@ proof fn one_more_hash(all: Laps, term: Int, size: Int) {
 }
 
 // Some evenly spaced terms.
-spec data Pile { first: Int, stride: Int, length: Int }
+spec data Chain { first: Int, stride: Int, length: Int }
 
-spec fn Pile.has(self, term: Int) -> Bool {
+spec fn Chain.has(self, term: Int) -> Bool {
   @stride >= 1 and @first <= term < @first + @length * @stride and (term - @first) % @stride == 0
 }
 
-spec fn Pile.is_within(self, terms: Int) -> Bool {
+spec fn Chain.is_within(self, terms: Int) -> Bool {
   @first >= 0 and @stride >= 1 and @length >= 0 and @first + (@length - 1) * @stride < terms
 }
 
-// How many of the first `size` hashes are in the pile.
-spec fn Laps.load_of(self, pile: Pile, size: Int) -> Int {
-  decreases pile.length
+// How many of the first `size` hashes are in the chain.
+spec fn Laps.load_of(self, chain: Chain, size: Int) -> Int {
+  decreases chain.length
 
-  if pile.length <= 0 { return 0 }
-  shorter = Pile { ..pile, length: pile.length - 1 }
-  @load_of(shorter, size) + @repeats(pile.first + shorter.length * pile.stride, size)
+  if chain.length <= 0 { return 0 }
+  shorter = Chain { ..chain, length: chain.length - 1 }
+  @load_of(shorter, size) + @repeats(chain.first + shorter.length * chain.stride, size)
 }
 
 proof fn places_are_evenly_spaced(all: Laps, first: Int, stride: Int, index: Int) {
@@ -90,7 +90,7 @@ proof fn places_give_the_load(all: Laps, first: Int, stride: Int, length: Int) {
   require first >= 0, stride >= 0, length >= 0
   decreases length
 
-  claim all.load_of(Pile { first, stride, length }, all.cycle.size)
+  claim all.load_of(Chain { first, stride, length }, all.cycle.size)
     == all.cycle.laps * length
       + strides.number_below(last_lap, all.place_of(first), all.place_of(stride), length)
 
@@ -100,15 +100,15 @@ proof fn places_give_the_load(all: Laps, first: Int, stride: Int, length: Int) {
   }
 }
 
-proof fn one_more_hash_in_pile(all: Laps, pile: Pile, size: Int) {
-  require pile.is_within(all.cycle.period), size >= 0
-  decreases pile.length
-  claim all.load_of(pile, 0) == 0
-  claim all.load_of(pile, size + 1) == all.load_of(pile, size) + Int(pile.has(all.term_at(size)))
+proof fn one_more_hash_in_chain(all: Laps, chain: Chain, size: Int) {
+  require chain.is_within(all.cycle.period), size >= 0
+  decreases chain.length
+  claim all.load_of(chain, 0) == 0
+  claim all.load_of(chain, size + 1) == all.load_of(chain, size) + Int(chain.has(all.term_at(size)))
 
-  if pile.length > 0 {
-    one_more_hash_in_pile(all, Pile { ..pile, length: pile.length - 1 }, size)
-    one_more_hash(all, pile.first + (pile.length - 1) * pile.stride, size)
+  if chain.length > 0 {
+    one_more_hash_in_chain(all, Chain { ..chain, length: chain.length - 1 }, size)
+    one_more_hash(all, chain.first + (chain.length - 1) * chain.stride, size)
   }
 }
 
@@ -117,26 +117,26 @@ spec fn Laps.bucket_of(self, method: Method, count: BucketCount, term: Int) -> I
   method.bucket(u32((term * @cycle.gap).floor_mod(hash_space)), count)
 }
 
-proof fn pile_has_the_load(
+proof fn chain_has_the_load(
   all: Laps,
   method: Method,
   count: BucketCount,
   bucket: Int,
-  pile: Pile,
+  chain: Chain,
   size: Int,
 ) {
-  require pile.is_within(all.cycle.period), size >= 0
+  require chain.is_within(all.cycle.period), size >= 0
   require every term in 0..all.cycle.period {
-    (all.bucket_of(method, count, term) == bucket) == pile.has(term)
+    (all.bucket_of(method, count, term) == bucket) == chain.has(term)
   }
 
   decreases size
   claim load(method, sequence_hashes(size, all.cycle.step), count, bucket)
-    == all.load_of(pile, size)
+    == all.load_of(chain, size)
 
-  one_more_hash_in_pile(all, pile, max(0, size - 1))
+  one_more_hash_in_chain(all, chain, max(0, size - 1))
   if size > 0 {
-    pile_has_the_load(all, method, count, bucket, pile, size - 1)
+    chain_has_the_load(all, method, count, bucket, chain, size - 1)
     hash_is_a_term(all, size - 1)
     hashes = sequence_hashes(size, all.cycle.step)
     prove method.bucket(hashes[size - 1], count)
@@ -144,69 +144,77 @@ proof fn pile_has_the_load(
   }
 }
 
-spec fn Laps.first_term(self, method: Method, piles: BucketCount, index: Int) -> Int {
-  if method is :modulo { index } else { (index * @cycle.period + piles - 1) / piles }
+spec fn Laps.first_term(self, method: Method, chains: BucketCount, index: Int) -> Int {
+  if method is :modulo { index } else { (index * @cycle.period + chains - 1) / chains }
 }
 
-spec fn Laps.pile(self, method: Method, piles: BucketCount, index: Int) -> Pile {
-  first = @first_term(method, piles, index)
+spec fn Laps.chain(self, method: Method, chains: BucketCount, index: Int) -> Chain {
+  first = @first_term(method, chains, index)
   if method is :modulo {
-    Pile { first, stride: piles, length: (@cycle.period - index + piles - 1) / piles }
+    Chain { first, stride: chains, length: (@cycle.period - index + chains - 1) / chains }
   } else {
-    Pile { first, stride: 1, length: @first_term(method, piles, index + 1) - first }
+    Chain { first, stride: 1, length: @first_term(method, chains, index + 1) - first }
   }
 }
 
-spec fn Laps.pile_loads(self, method: Method, piles: BucketCount) -> [Int] {
+spec fn Laps.chain_loads(self, method: Method, chains: BucketCount) -> [Int] {
   opaque
 
-  claim result.size == piles
-  claim every i in 0..piles { result[i] == @load_of(@pile(method, piles, i), @cycle.size) }
+  claim result.size == chains
+  claim every i in 0..chains {
+    result[i] == @load_of(@chain(method, chains, i), @cycle.size)
+  }
 
-  range_list(0, piles).map(i => @load_of(@pile(method, piles, i), @cycle.size))
+  range_list(0, chains).map(i => @load_of(@chain(method, chains, i), @cycle.size))
 }
 
-spec fn Laps.pile_of(self, method: Method, piles: BucketCount, term: Int) -> Int {
-  if method is :modulo { term % piles } else { term * piles / @cycle.period }
+spec fn Laps.chain_of(self, method: Method, chains: BucketCount, term: Int) -> Int {
+  if method is :modulo { term % chains } else { term * chains / @cycle.period }
 }
 
-proof fn pile_has_a_share(all: Laps, method: Method, piles: BucketCount, index: Int) {
-  spec (pile, shortest) = (all.pile(method, piles, index), all.cycle.period / piles)
+proof fn chain_has_a_share(all: Laps, method: Method, chains: BucketCount, index: Int) {
+  spec (chain, shortest) = (all.chain(method, chains, index), all.cycle.period / chains)
 
-  require 0 <= index < piles <= all.cycle.period
+  require 0 <= index < chains <= all.cycle.period
 
-  claim pile.length
+  claim chain.length
     == shortest + Int(
       if method is :modulo {
-        index + shortest * piles < all.cycle.period
+        index + shortest * chains < all.cycle.period
       } else {
-        (pile.first + shortest) * piles < (index + 1) * all.cycle.period
+        (chain.first + shortest) * chains < (index + 1) * all.cycle.period
       }
     )
 
-  claim pile.length >= 1 and pile.is_within(all.cycle.period)
+  claim chain.length >= 1 and chain.is_within(all.cycle.period)
 }
 
-proof fn pile_has_its_terms(all: Laps, method: Method, piles: BucketCount, index: Int, term: Int) {
-  require 0 <= index < piles <= all.cycle.period, 0 <= term < all.cycle.period
-  claim 0 <= all.pile_of(method, piles, term) < piles
-  claim all.pile(method, piles, index).has(term) == (all.pile_of(method, piles, term) == index)
+proof fn chain_has_its_terms(
+  all: Laps,
+  method: Method,
+  chains: BucketCount,
+  index: Int,
+  term: Int,
+) {
+  require 0 <= index < chains <= all.cycle.period, 0 <= term < all.cycle.period
+  claim 0 <= all.chain_of(method, chains, term) < chains
+  claim all.chain(method, chains, index).has(term) == (all.chain_of(method, chains, term) == index)
 
   // Without these steps, the search is slow and may fail.
   if method is :modulo {
-    if term >= index and (term - index) % piles == 0 {
-      division_is_unique(term, piles, (term - index) / piles, index)
+    if term >= index and (term - index) % chains == 0 {
+      division_is_unique(term, chains, (term - index) / chains, index)
     }
   } else {
-    run_reaches_term(all, piles, index, term)
-    run_reaches_term(all, piles, index + 1, term)
+    run_reaches_term(all, chains, index, term)
+    run_reaches_term(all, chains, index + 1, term)
   }
 }
 
-proof fn run_reaches_term(all: Laps, piles: BucketCount, index: Int, term: Int) {
+proof fn run_reaches_term(all: Laps, chains: BucketCount, index: Int, term: Int) {
   require index >= 0, term >= 0
-  claim (all.first_term(:multiply_shift, piles, index) <= term)
-    == (index <= all.pile_of(:multiply_shift, piles, term))
+  claim (all.first_term(:multiply_shift, chains, index) <= term)
+    == (index <= all.chain_of(:multiply_shift, chains, term))
 }
 
 proof fn term_has_a_bucket(all: Laps, method: Method, count: BucketCount, term: Int) {
@@ -231,13 +239,13 @@ proof fn term_has_a_bucket(all: Laps, method: Method, count: BucketCount, term: 
   )
 }
 
-proof fn piles_are_buckets(all: Laps, method: Method, count: BucketCount, a: Int, b: Int) {
-  spec piles = all.pile_count(method, count)
+proof fn chains_are_buckets(all: Laps, method: Method, count: BucketCount, a: Int, b: Int) {
+  spec chains = all.chain_count(method, count)
 
   require method is not :mask, 0 <= a < all.cycle.period, 0 <= b < all.cycle.period
 
   claim (all.bucket_of(method, count, a) == all.bucket_of(method, count, b))
-    == (all.pile_of(method, piles, a) == all.pile_of(method, piles, b))
+    == (all.chain_of(method, chains, a) == all.chain_of(method, chains, b))
 
   term_has_a_bucket(all, method, count, a)
   term_has_a_bucket(all, method, count, b)
@@ -248,76 +256,83 @@ proof fn piles_are_buckets(all: Laps, method: Method, count: BucketCount, a: Int
   }
 }
 
-// The bucket that a pile's terms share.
-spec fn Laps.home(self, method: Method, count: BucketCount, piles: BucketCount, index: Int) -> Int {
+// The bucket that a chain's terms share.
+spec fn Laps.home(
+  self,
+  method: Method,
+  count: BucketCount,
+  chains: BucketCount,
+  index: Int,
+) -> Int {
   opaque
-  @bucket_of(method, count, @first_term(method, piles, index))
+  @bucket_of(method, count, @first_term(method, chains, index))
 }
 
-proof fn pile_fills_its_home(
+proof fn chain_fills_its_home(
   all: Laps,
   method: Method,
   count: BucketCount,
-  piles: BucketCount,
+  chains: BucketCount,
   index: Int,
   term: Int,
 ) {
-  spec (home, pile) = (all.home(method, count, piles, index), all.pile(method, piles, index))
+  spec (home, chain) = (all.home(method, count, chains, index), all.chain(method, chains, index))
 
-  require method is not :mask, piles == all.pile_count(method, count)
-  require 0 <= index < piles, 0 <= term < all.cycle.period
+  require method is not :mask, chains == all.chain_count(method, count)
+  require 0 <= index < chains, 0 <= term < all.cycle.period
 
   claim 0 <= home < count,
-    0 <= pile.first < all.cycle.period,
-    all.pile_of(method, piles, pile.first) == index
-  claim (all.bucket_of(method, count, term) == home) == (all.pile_of(method, piles, term) == index)
+    0 <= chain.first < all.cycle.period,
+    all.chain_of(method, chains, chain.first) == index
+  claim (all.bucket_of(method, count, term) == home)
+    == (all.chain_of(method, chains, term) == index)
 
-  pile_has_a_share(all, method, piles, index)
-  pile_has_its_terms(all, method, piles, index, pile.first)
-  piles_are_buckets(all, method, count, term, pile.first)
+  chain_has_a_share(all, method, chains, index)
+  chain_has_its_terms(all, method, chains, index, chain.first)
+  chains_are_buckets(all, method, count, term, chain.first)
 }
 
-proof fn piles_give_the_tally(all: Laps, method: Method, count: BucketCount, piles: BucketCount) {
+proof fn chains_give_the_tally(all: Laps, method: Method, count: BucketCount, chains: BucketCount) {
   spec found = loads(method, all.cycle.hashes(), count)
 
-  require method is not :mask, piles == all.pile_count(method, count)
+  require method is not :mask, chains == all.chain_count(method, count)
 
-  claim tally(found) == tally(all.pile_loads(method, piles))
+  claim tally(found) == tally(all.chain_loads(method, chains))
 
-  homes = range_list(0, piles).map(i => all.home(method, count, piles, i))
-  prove every i in 0..piles {
-    0 <= homes[i] < count and found[homes[i]] == all.pile_loads(method, piles)[i]
+  homes = range_list(0, chains).map(i => all.home(method, count, chains, i))
+  prove every i in 0..chains {
+    0 <= homes[i] < count and found[homes[i]] == all.chain_loads(method, chains)[i]
   } by {
-    pile = all.pile(method, piles, i)
-    pile_fills_its_home(all, method, count, piles, i, 0)
-    pile_has_a_share(all, method, piles, i)
+    chain = all.chain(method, chains, i)
+    chain_fills_its_home(all, method, count, chains, i, 0)
+    chain_has_a_share(all, method, chains, i)
     prove every term in 0..all.cycle.period {
-      (all.bucket_of(method, count, term) == homes[i]) == pile.has(term)
+      (all.bucket_of(method, count, term) == homes[i]) == chain.has(term)
     } by {
-      pile_fills_its_home(all, method, count, piles, i, term)
-      pile_has_its_terms(all, method, piles, i, term)
+      chain_fills_its_home(all, method, count, chains, i, term)
+      chain_has_its_terms(all, method, chains, i, term)
     }
 
-    pile_has_the_load(all, method, count, homes[i], pile, all.cycle.size)
+    chain_has_the_load(all, method, count, homes[i], chain, all.cycle.size)
   }
 
-  prove every j in 0..piles {
+  prove every j in 0..chains {
     every i in 0..j { homes[i] != homes[j] }
   } by {
-    pile_fills_its_home(all, method, count, piles, j, 0)
-    pile_fills_its_home(all, method, count, piles, i, all.first_term(method, piles, j))
+    chain_fills_its_home(all, method, count, chains, j, 0)
+    chain_fills_its_home(all, method, count, chains, i, all.first_term(method, chains, j))
   }
 
   prove every bucket in 0..count { found[bucket] == 0 or homes.has(bucket) } by {
-    nothing = Pile { first: 0, stride: 1, length: 0 }
+    nothing = Chain { first: 0, stride: 1, length: 0 }
     prove every term in 0..all.cycle.period { all.bucket_of(method, count, term) != bucket } by {
-      index = all.pile_of(method, piles, term)
-      pile_fills_its_home(all, method, count, piles, index, term)
+      index = all.chain_of(method, chains, term)
+      chain_fills_its_home(all, method, count, chains, index, term)
       prove homes[index] == bucket
     }
 
-    pile_has_the_load(all, method, count, bucket, nothing, all.cycle.size)
+    chain_has_the_load(all, method, count, bucket, nothing, all.cycle.size)
   }
 
-  model.tally_ignores_places(found, homes, all.pile_loads(method, piles))
+  model.tally_ignores_places(found, homes, all.chain_loads(method, chains))
 }
