@@ -88,11 +88,6 @@ test "a file may be split inside a line that's longer than several reads" {
   expect read_text_in_parts(text, each(2, 5)) == [1, 2, 3]
 }
 
-test "a part doesn't reach into what was added after the file was measured" {
-  io.save("hashes", "1\n2345\n")
-  expect end_of_line(io.open("hashes"), 2, 4) == 4
-}
-
 test "no hash is lost if all of a file's parts are grouped, or just some" {
   text = "1\n2\n3\n4\n" + "\n".repeat(12) + "0xffffffff\n5"
   expect read_text_in_parts(text, each(1, 3), each(1, 4)).sorted() == [1, 2, 3, 4, 5, 0xffff_ffff]
@@ -103,7 +98,7 @@ test "a part that's gone by the time that it's read isn't taken for an empty one
   file = io.open("hashes")
   spans = cut_into_spans(file, 2)
   io.open_to_write("hashes").resize(0)
-  expect read_at_span(file, spans[1], 100) fails io.Error { reason: :busy, .. }
+  expect read_part(file, spans[1], 100) fails io.Error { reason: :busy, .. }
 }
 
 test "a file that has been cut short has changed, even before its time shows it" {

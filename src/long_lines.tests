@@ -2,6 +2,7 @@
 import sim
 import system { FakeDisk }
 import server/scenarios { run_command, start_command }
+import ./file_parts { Problem }
 import ./hash_file { print_hashes_from_stdin, read_text_in_parts }
 import ./hash_lines { parse_hash }
 
@@ -51,7 +52,7 @@ test "little of a file's long bad line is read, in any number of parts"
     with Fs, Disk, FileInfo, FileControl = FakeDisk.new() {
   (start, filler) = (each("17,", "1 2", "4294967296", "-0x"), each("0", " ", "7", "\u{0}"))
   text = "1\n{start}{filler.repeat(1 << 20)}\n2\n"
-  expect read_text_in_parts(text, each(1, 4)) fails hash_file.Problem.not_a_hash(2)
+  expect read_text_in_parts(text, each(1, 4)) fails Problem.not_a_hash(2)
   reads = Disk.read_at_yielding.calls
   expect 0 < reads.sum(call => if call.result is :ok(size) { size } else { 0 }) < text.size / 4
 }
