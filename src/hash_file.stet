@@ -10,7 +10,9 @@ part proofs/hash_file
 import cores
 import io
 import ./file_changes
-import ./file_parts { Part, Problem, are_alike, is_problem_with, is_sample_of, joined_reading }
+import ./file_parts {
+  Part, Problem, are_alike, is_problem_with, is_sample_of, joined_reading, max_listed_hashes,
+}
 import ./file_spans { Span, are_spans, cut_into_spans, open_span, span_reading }
 import ./format { is_between_lines, mark_size, read_file }
 import ./samples { Sample }
@@ -41,41 +43,39 @@ pub fn read_hashes(path: Path?, workers: Int) -> Sample {
     }
   }
 
-  if path is some(name) {
-    return read_unchanged(io.open(name), workers, min_part_bytes)
+  opened = if path is some(name) { some(io.open(name)) } else { io.open_stdin() }
+  parts: List<Part> = match opened {
+    some(file) => read_unchanged(file, workers, min_part_bytes)
+    none => [Part.read(io.stdin(), max_listed_hashes)]
   }
 
-  if io.open_stdin() is some(file) { return read_unchanged(file, workers, min_part_bytes) }
-  file_parts.join([Part.read(io.stdin(), file_parts.max_listed_hashes)])
+  file_parts.join(parts)
 }
 
-fn read_unchanged(file: io.File, workers: Int, min_bytes: Int) -> Sample {
-  require workers >= 1, min_bytes >= 1
-  claim every contents: List<u8> {
-    if io.holds(file.name, contents) {
-      (if succeeds { is_sample_of(result, read_file(contents)) })
-        and (if fails Problem(problem) { is_problem_with(problem, read_file(contents)) })
-    }
+// Whether the parts have the file's lines between them, in order, if it didn't change.
+spec fn are_parts_of(parts: [Part], file: io.File) -> Bool {
+  every contents: List<u8> {
+    if io.holds(file.name, contents) { are_alike(joined_reading(parts), read_file(contents)) }
   }
+}
+
+fn read_unchanged(file: io.File, workers: Int, min_bytes: Int) -> List<Part> {
+  require workers >= 1, min_bytes >= 1
+  claim if succeeds { are_parts_of(result, file) }
 
   file_changes.watch(file, stat => {
     parts = if stat.kind is :file { min(workers, stat.size / min_bytes) } else { 1 }
     if parts > 1 {
-      read_in_parts(file, parts, file_parts.max_listed_hashes)
+      read_in_parts(file, parts, max_listed_hashes)
     } else {
-      file_parts.join([Part.read(file.reader(), file_parts.max_listed_hashes)])
+      [Part.read(file.reader(), max_listed_hashes)]
     }
   })
 }
 
-fn read_in_parts(file: io.File, parts: Int, max_listed: Int) -> Sample {
+fn read_in_parts(file: io.File, parts: Int, max_listed: Int) -> List<Part> {
   require parts >= 1
-  claim every contents: List<u8> {
-    if io.holds(file.name, contents) {
-      (if succeeds { is_sample_of(result, read_file(contents)) })
-        and (if fails Problem(problem) { is_problem_with(problem, read_file(contents)) })
-    }
-  }
+  claim if succeeds { are_parts_of(result, file) }
 
   spans = cut_into_spans(file, parts)
   all = cores.map(spans, each => read_part(file, each, max_listed))
@@ -93,7 +93,7 @@ fn read_in_parts(file: io.File, parts: Int, max_listed: Int) -> Sample {
     parts_make_the_file(contents, spans, all, contents.size)
   }
 
-  file_parts.join(all)
+  all
 }
 
 fn read_part(file: io.File, own: Span, max_listed: Int) -> Part {

@@ -10,7 +10,7 @@ fn read_text(text: Str) -> List<u32> {
 
 pub fn read_text_in_parts(text: Str, parts: Int, max_listed: Int = 100) -> List<u32> {
   io.save("hashes", text)
-  hashes_of(read_in_parts(io.open("hashes"), parts, max_listed))
+  hashes_of(file_parts.join(read_in_parts(io.open("hashes"), parts, max_listed)))
 }
 
 test "blank lines, spaces and line endings don't matter" {
@@ -122,7 +122,10 @@ test "standard input is watched for a change too, if it's a file" {
 
 // A program that splits even a small file, and prints its hashes or why it has none.
 pub fn print_hashes() -> u8 {
-  sample = read_unchanged(io.open("hashes"), 4, 1) catch e { return io.report(1, "{e}") }
+  sample = file_parts.join(read_unchanged(io.open("hashes"), 4, 1)) catch e {
+    return io.report(1, "{e}")
+  }
+
   Console.print("{hashes_of(sample)}")
   0
 }
