@@ -8,12 +8,12 @@ import ./samples { Sample }
 import ./spread { Spread }
 import ./stuck
 import ./survey { Survey }
-import ./verdicts { Advice, DistinctCount, Row }
+import ./verdicts { Advice, Bounds, DistinctCount, Row }
 
 // All that --judge says about a sample, apart from its size.
 pub data Judgement { distinct: DistinctCount, stuck_bits: u32, sections: List<Section> }
 
-pub data Section { count: BucketCount, limit: Int, rows: List<Row>, advice: Advice }
+pub data Section { count: BucketCount, bounds: Bounds, rows: List<Row>, advice: Advice }
 
 // Whether this is the right judgement of the hashes, which may have repeats.
 pub spec fn Judgement.is_for(self, hashes: [u32], counts: [BucketCount]) -> Bool {
@@ -25,13 +25,13 @@ pub spec fn Judgement.is_for(self, hashes: [u32], counts: [BucketCount]) -> Bool
 
 spec fn Section.is_for(self, hashes: [u32], count: BucketCount) -> Bool {
   @count == count
-    and verdicts.is_limit(@limit, hashes.size, count)
+    and @bounds.are_for(hashes.size, count)
     and @rows.map(row => row.method) == reduce.methods_for(count)
     and @advice.follows_from(@rows)
     and every row in @rows {
       row.pairs == model.pairs(row.method, hashes, count)
         and is_greatest(row.max_load, loads(row.method, hashes, count))
-        and row.has_its_verdict(@limit, hashes.size, count)
+        and row.has_its_verdict(@bounds)
     }
 }
 
@@ -39,11 +39,14 @@ spec fn is_greatest(max_load: Int, loads: [Int]) -> Bool {
   loads.has(max_load) and every load in loads { load <= max_load }
 }
 
-// Whether the method to use, if there's one, keeps every bucket of these hashes within the cap.
-pub spec fn Section.keeps_to_the_cap(self, hashes: [u32]) -> Bool {
+// Whether the method to use, if there's one, keeps these hashes' pairs within their limit, and
+// every bucket within their cap.
+pub spec fn Section.keeps_in_bounds(self, hashes: [u32]) -> Bool {
   opaque
   :use(method) = @advice else return true
-  every load in loads(method, hashes, @count) { verdicts.is_within_cap(load, hashes.size, @count) }
+  @bounds.are_for(hashes.size, @count)
+    and model.pairs(method, hashes, @count) <= @bounds.limit
+    and every load in loads(method, hashes, @count) { load <= @bounds.cap }
 }
 
 // Samples with the same values have just one right judgement, whatever their order and repeats.
@@ -70,7 +73,7 @@ pub proof fn repeats_and_order_change_nothing(
 pub fn run(sample: Sample, counts: [BucketCount], cores: Int) -> Judgement {
   require cores >= 1
   claim result.is_for(sample.hashes(), counts)
-  claim every each in result.sections { each.keeps_to_the_cap(without_repeats(sample.hashes())) }
+  claim every each in result.sections { each.keeps_in_bounds(without_repeats(sample.hashes())) }
 
   hashes = distinct.hashes_of(sample)
   proof samples.has_its_size(hashes)
@@ -89,9 +92,9 @@ pub fn run(sample: Sample, counts: [BucketCount], cores: Int) -> Judgement {
   }
 
   prove every each in judgement.sections {
-    each.keeps_to_the_cap(without_repeats(sample.hashes()))
+    each.keeps_in_bounds(without_repeats(sample.hashes()))
   } by {
-    right_section_keeps_to_the_cap(each, without_repeats(sample.hashes()))
+    right_section_keeps_in_bounds(each, without_repeats(sample.hashes()))
   }
 
   judgement
@@ -101,16 +104,16 @@ fn section(spreads: Survey, size: DistinctCount, count: BucketCount) -> Section 
   proved require size == spreads.hashes.size
   claim result.is_for(spreads.hashes, count)
 
-  (limit, cap) = (verdicts.limit(size, count), verdicts.cap(size, count))
+  bounds = Bounds.new(size, count)
   rows = reduce.methods_for(count).map(method => {
     found = spreads.get(method, count)
     proof model.squares_give_the_pairs(method, spreads.hashes, count)
     pairs = pairs_in(found, size)
-    verdict = verdicts.verdict(pairs, found.max_load, limit, cap, size)
+    verdict = bounds.verdict(pairs, found.max_load)
     Row { method, pairs, max_load: found.max_load, verdict }
   })
 
-  Section { count, limit, rows, advice: verdicts.advice(rows) }
+  Section { count, bounds, rows, advice: verdicts.advice(rows) }
 }
 
 // A bucket has load * (load - 1) / 2 pairs, and the loads add up to the number of hashes.

@@ -19,12 +19,12 @@ fn expect_plain_judgement(sample: Sample, counts: [BucketCount]) {
   expect judgement.distinct == hashes.size and judgement.stuck_bits == plain_stuck_bits(all)
   expect judgement.sections.map(each => each.count) == counts
   for each in judgement.sections {
-    expect each.limit == verdicts.limit(hashes.size, each.count)
+    expect each.bounds == Bounds.new(hashes.size, each.count)
     expect each.rows.map(row => row.method) == reduce.methods_for(each.count)
     for row in each.rows {
       expect row.pairs == plain_pairs(row.method, hashes, each.count)
       expect row.max_load == plain.plain_totals(row.method, hashes, each.count).max_load
-      if each.advice == :use(row.method) { expect row.pairs <= each.limit }
+      if each.advice == :use(row.method) { expect row.pairs <= each.bounds.limit }
     }
   }
 }

@@ -5,7 +5,7 @@ import io
 import extra/timing
 import ./hash_file
 import ./judge
-import ./model { loads, pairs, without_repeats }
+import ./model { loads, without_repeats }
 import ./reduce { BucketCount }
 import ./report
 import ./samples { Sample, SampleSize }
@@ -75,21 +75,11 @@ claim before report.judgement(size, found) {
   }
 }
 
-// No method is recommended that puts more pairs of the distinct hashes together than the limit.
+// No method is recommended that puts more pairs of the distinct hashes together than the limit, or
+// more of them in any bucket than the cap.
 claim before report.judgement(_, found) {
   any load_sample(_) returned sample {
-    every section in found.sections {
-      if section.advice is :use(method) {
-        pairs(method, without_repeats(sample.hashes()), section.count) <= section.limit
-      }
-    }
-  }
-}
-
-// Nor is one that puts more of them in any bucket than the cap.
-claim before report.judgement(_, found) {
-  any load_sample(_) returned sample {
-    every section in found.sections { section.keeps_to_the_cap(without_repeats(sample.hashes())) }
+    every section in found.sections { section.keeps_in_bounds(without_repeats(sample.hashes())) }
   }
 }
 

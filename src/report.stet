@@ -48,7 +48,7 @@ pub fn judgement(size: SampleSize, found: Judgement) -> Text {
 fn judged_section(distinct: DistinctCount, judged: Section) -> Text {
   header: List<Text> = ["method", "pairs", "max", "probes", "verdict"]
   body = judged.rows.map(row => judged_cells(distinct, row))
-  "{judged.count.with_noun("bucket")}: limit {judged.limit.with_commas()} pairs\n"
+  "{judged.count.with_noun("bucket")}: limit {judged.bounds.limit.with_commas()} pairs\n"
     + unicode.format_table([header] + body, [:left, :right, :right, :right, :left])
     + advice_line(judged.advice)
 }

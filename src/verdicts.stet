@@ -7,6 +7,11 @@ pub type DistinctCount = Int where 1 <= it <= hash_space
 pub type Verdict = fair | crowded | skewed | unknown
 pub type Advice = use(Method) | least_skewed(Method) | too_few
 
+// With this many distinct hashes, a fair method makes at most `limit` pairs, and puts at most `cap`
+// hashes in one bucket. Evenly spread hashes make few pairs, so the limit alone would leave room
+// for one very long chain.
+pub data Bounds { distinct: DistinctCount, limit: Int, cap: Int }
+
 pub data Row { method: Method, pairs: Int, max_load: Int, verdict: Verdict }
 
 // Whether `pairs` is at most (T + 5√(T(n − 1))) / n, where T is D(D − 1) / 2.
@@ -17,28 +22,47 @@ spec fn is_within_chance(pairs: Int, distinct: Int, count: Int) -> Bool {
 }
 
 // Whether this is that amount, rounded down, plus 2.
-pub spec fn is_limit(limit: Int, distinct: Int, count: Int) -> Bool {
+spec fn is_limit(limit: Int, distinct: Int, count: Int) -> Bool {
   is_within_chance(limit - 2, distinct, count) and not is_within_chance(limit - 1, distinct, count)
 }
 
-pub proof fn one_limit_is_right(a: Int, b: Int, distinct: Int, count: BucketCount) {
-  require is_limit(a, distinct, count), is_limit(b, distinct, count)
-  claim a == b
-}
-
 // Whether `load` is at most M + 8√M + 20, where M is the mean load, rounded up.
-pub spec fn is_within_cap(load: Int, distinct: Int, count: BucketCount) -> Bool {
+spec fn is_within_cap(load: Int, distinct: Int, count: BucketCount) -> Bool {
   mean = (distinct + count - 1) / count
   excess = load - mean - 20
   excess <= 0 or excess * excess <= 64 * mean
 }
 
-pub spec fn Row.has_its_verdict(self, limit: Int, distinct: Int, count: BucketCount) -> Bool {
-  could_fail = limit < distinct * (distinct - 1) / 2
+spec fn is_cap(cap: Int, distinct: Int, count: BucketCount) -> Bool {
+  every load: Int { (load <= cap) == is_within_cap(load, distinct, count) }
+}
+
+pub spec fn Bounds.are_for(self, distinct: Int, count: BucketCount) -> Bool {
+  @distinct == distinct and is_limit(@limit, distinct, count) and is_cap(@cap, distinct, count)
+}
+
+pub proof fn bounds_are_unique(a: Bounds, b: Bounds, distinct: Int, count: BucketCount) {
+  require a.are_for(distinct, count), b.are_for(distinct, count)
+  claim a == b
+
+  prove is_within_cap(a.cap, distinct, count) and is_within_cap(b.cap, distinct, count)
+
+  fewer_are_within_chance(a.limit - 1, b.limit - 2, distinct, count)
+  fewer_are_within_chance(b.limit - 1, a.limit - 2, distinct, count)
+}
+
+proof fn fewer_are_within_chance(fewer: Int, pairs: Int, distinct: Int, count: BucketCount) {
+  claim if fewer <= pairs and is_within_chance(pairs, distinct, count) {
+    is_within_chance(fewer, distinct, count)
+  }
+}
+
+pub spec fn Row.has_its_verdict(self, bounds: Bounds) -> Bool {
+  could_fail = bounds.limit < bounds.distinct * (bounds.distinct - 1) / 2
   match @verdict {
-    :fair => could_fail and @pairs <= limit and is_within_cap(@max_load, distinct, count)
-    :crowded => could_fail and @pairs <= limit and not is_within_cap(@max_load, distinct, count)
-    :skewed => could_fail and @pairs > limit
+    :fair => could_fail and @pairs <= bounds.limit and @max_load <= bounds.cap
+    :crowded => could_fail and @pairs <= bounds.limit and @max_load > bounds.cap
+    :skewed => could_fail and @pairs > bounds.limit
     :unknown => not could_fail
   }
 }
@@ -64,9 +88,15 @@ pub spec fn Advice.follows_from(self, rows: [Row]) -> Bool {
   }
 }
 
+pub fn Bounds.new(distinct: DistinctCount, count: BucketCount) -> Bounds {
+  claim result.are_for(distinct, count)
+
+  Bounds { distinct, limit: limit(distinct, count), cap: cap(distinct, count) }
+}
+
 // With T pairs in all and n buckets, chance has T / n of them share a bucket, with a std dev of
 // √(T(n − 1)) / n. The limit is five of those above the mean, plus 2.
-pub fn limit(distinct: DistinctCount, count: BucketCount) -> Int {
+fn limit(distinct: DistinctCount, count: BucketCount) -> Int {
   claim is_limit(result, distinct, count)
 
   all = all_pairs(distinct)
@@ -92,24 +122,16 @@ fn square_root(square: i128) -> i128 {
   low
 }
 
-// The most hashes that a fair method puts in one bucket. Evenly spread hashes make few pairs, so
-// the limit alone would leave room for one very long chain.
-pub fn cap(distinct: DistinctCount, count: BucketCount) -> Int {
-  claim every load: Int { (load <= result) == is_within_cap(load, distinct, count) }
+fn cap(distinct: DistinctCount, count: BucketCount) -> Int {
+  claim is_cap(result, distinct, count)
 
   mean = distinct.ceil_div(count)
   mean + (64 * mean).isqrt() + 20
 }
 
-pub fn verdict(
-  pairs: Int,
-  max_load: Int,
-  limit: Int,
-  cap: Int,
-  distinct: DistinctCount,
-) -> Verdict {
-  if limit >= all_pairs(distinct) { return :unknown }
-  if pairs > limit { :skewed } else if max_load > cap { :crowded } else { :fair }
+pub fn Bounds.verdict(self, pairs: Int, max_load: Int) -> Verdict {
+  if @limit >= all_pairs(@distinct) { return :unknown }
+  if pairs > @limit { :skewed } else if max_load > @cap { :crowded } else { :fair }
 }
 
 pub fn advice(rows: [Row]) -> Advice {

@@ -24,9 +24,14 @@ test "a limit is rounded down from its exact value" (distinct: DistinctCount, co
 }
 
 test "pairs at the limit are fair, unless no method could pass it" {
-  expect [verdict(36, 9, 36, 29, 12), verdict(37, 9, 36, 29, 12)] == [:fair, :skewed]
-  expect [verdict(66, 12, 65, 29, 12), verdict(66, 12, 66, 29, 12), verdict(0, 1, 66, 29, 12)]
-    == [:skewed, :unknown, :unknown]
+  bounds = Bounds { distinct: 12, limit: 36, cap: 29 }
+  expect bounds.verdict(pairs: 36, max_load: 9) == :fair
+  expect bounds.verdict(pairs: 37, max_load: 9) == :skewed
+
+  // Twelve hashes make 66 pairs at most.
+  expect Bounds { ..bounds, limit: 65 }.verdict(pairs: 66, max_load: 12) == :skewed
+  expect Bounds { ..bounds, limit: 66 }.verdict(pairs: 66, max_load: 12) == :unknown
+  expect Bounds { ..bounds, limit: 66 }.verdict(pairs: 0, max_load: 1) == :unknown
 }
 
 test "the cap is from the mean rounded up, and is itself rounded down" {
@@ -36,19 +41,25 @@ test "the cap is from the mean rounded up, and is itself rounded down" {
 }
 
 test "only a method that would be fair is crowded" {
-  expect [verdict(500, 29, 500, 29, 99), verdict(500, 30, 500, 29, 99)] == [:fair, :crowded]
-  expect [verdict(501, 30, 500, 29, 99), verdict(435, 30, 435, 29, 30)] == [:skewed, :unknown]
+  bounds = Bounds { distinct: 99, limit: 500, cap: 29 }
+  expect bounds.verdict(pairs: 500, max_load: 29) == :fair
+  expect bounds.verdict(pairs: 500, max_load: 30) == :crowded
+  expect bounds.verdict(pairs: 501, max_load: 30) == :skewed
+
+  too_few = Bounds { distinct: 30, limit: 435, cap: 29 }
+  expect too_few.verdict(pairs: 435, max_load: 30) == :unknown
 }
 
-// The pairs are modulo's, multiply-shift's and the mask's. The limit is 10, and the cap is 2.
+// The pairs are modulo's, multiply-shift's and the mask's.
 fn advice_for(pairs: [Int], distinct: DistinctCount = 100, crowded: [Method] = []) -> Advice {
+  bounds = Bounds { distinct, limit: 10, cap: 2 }
   advice(List.filled_by(pairs.size, i => {
     max_load = if crowded.has(Method.all[i]) { 3 } else { 2 }
     Row {
       method: Method.all[i],
       pairs: pairs[i],
       max_load,
-      verdict: verdict(pairs[i], max_load, 10, 2, distinct),
+      verdict: bounds.verdict(pairs[i], max_load),
     }
   }))
 }

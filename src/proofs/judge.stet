@@ -1,4 +1,4 @@
-// Why a judgement depends only on which values a sample has, and why its advice keeps to the cap.
+// Why a judgement depends only on which values a sample has, and why its advice keeps in bounds.
 part of judge
 
 proof fn same_values_stick_alike(bits: u32, hashes: [u32], others: [u32]) {
@@ -23,23 +23,19 @@ proof fn one_section_is_right(a: Section, b: Section, hashes: [u32], count: Buck
   require a.is_for(hashes, count), b.is_for(hashes, count)
   claim a == b
 
-  verdicts.one_limit_is_right(a.limit, b.limit, hashes.size, count)
+  verdicts.bounds_are_unique(a.bounds, b.bounds, hashes.size, count)
   prove every i in 0..a.rows.size { a.rows[i] == b.rows[i] }
 }
 
-proof fn right_section_keeps_to_the_cap(section: Section, hashes: [u32]) {
+proof fn right_section_keeps_in_bounds(section: Section, hashes: [u32]) {
   require section.is_for(hashes, section.count)
-  claim section.keeps_to_the_cap(hashes)
+  claim section.keeps_in_bounds(hashes)
 
   prove every row in section.rows {
     if row.verdict is :fair {
-      every load in loads(row.method, hashes, section.count) {
-        verdicts.is_within_cap(load, hashes.size, section.count)
-      }
+      every load in loads(row.method, hashes, section.count) { load <= section.bounds.cap }
     }
   } by {
-    prove every load in loads(row.method, hashes, section.count) {
-      verdicts.is_within_cap(load, hashes.size, section.count)
-    }
+    prove every load in loads(row.method, hashes, section.count) { load <= section.bounds.cap }
   }
 }
