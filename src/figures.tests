@@ -30,8 +30,8 @@ fn expect_figure(figure: Str, square: Integer, count: BucketCount) {
 fn expect_figures(size: SampleSize, step: u32, count: BucketCount, square: Integer) {
   sample = Sample.sequence(size, step)
   spread = survey.run(sample, [count], 1).get(:modulo, count)
-  row = report.Row { method: :modulo, speed: Speed { nanoseconds: 1.0, noise: 0.0 }, spread }
-  words = report.section(sample, count, [row]).words().list()
+  row = report.TimedRow { method: :modulo, speed: Speed { nanoseconds: 1.0, noise: 0.0 }, spread }
+  words = report.timed_table(sample, count, [row]).words().list()
   expect_figure(words[6].trim_suffix(","), product(size, size), count)
   expect_figure(words[9], product(size, count - 1), count)
   expect_figure(words[words.size - 1], square, count)

@@ -8,12 +8,12 @@ import ./samples { Sample }
 import ./spread { Spread }
 import ./stuck
 import ./survey { Survey }
-import ./verdicts { Advice, Bounds, DistinctCount, Row }
+import ./verdicts { Advice, Bounds, DistinctCount, JudgedRow }
 
 // All that --judge says about a sample, apart from its size.
 pub data Judgement { distinct: DistinctCount, stuck_bits: u32, sections: List<Section> }
 
-pub data Section { count: BucketCount, bounds: Bounds, rows: List<Row>, advice: Advice }
+pub data Section { count: BucketCount, bounds: Bounds, rows: List<JudgedRow>, advice: Advice }
 
 // Whether this is the right judgement of the hashes, which may have repeats.
 pub spec fn Judgement.is_for(self, hashes: [u32], counts: [BucketCount]) -> Bool {
@@ -110,7 +110,7 @@ fn section(spreads: Survey, size: DistinctCount, count: BucketCount) -> Section 
     proof model.squares_give_the_pairs(method, spreads.hashes, count)
     pairs = pairs_in(found, size)
     verdict = bounds.verdict(pairs, found.max_load)
-    Row { method, pairs, max_load: found.max_load, verdict }
+    JudgedRow { method, pairs, max_load: found.max_load, verdict }
   })
 
   Section { count, bounds, rows, advice: verdicts.advice(rows) }

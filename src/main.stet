@@ -47,7 +47,7 @@ claim never uses sweep.count except [survey.run]
 
 // A table of the report has a row for each method, with that method's spread for the table's count,
 // over the whole of the sample that was loaded.
-claim before report.section(sample, count, rows) {
+claim before report.timed_table(sample, count, rows) {
   (any load_sample(_) returned loaded { identical(loaded, sample) })
     and rows.map(row => row.method) == reduce.methods_for(count)
     and every row in rows {
@@ -56,7 +56,7 @@ claim before report.section(sample, count, rows) {
 }
 
 // The time in a row was measured for that row's method and that table's count.
-claim before report.section(sample, count, rows) {
+claim before report.timed_table(sample, count, rows) {
   any speed.measure(methods, timed, timed_count, _) returned speeds {
     identical(timed, sample)
       and timed_count == count
@@ -145,11 +145,11 @@ fn compare_methods(
   spreads: Survey,
   count: BucketCount,
   time: TimePerMethod,
-) -> List<report.Row> {
+) -> List<report.TimedRow> {
   methods = reduce.methods_for(count)
   speeds = speed.measure(methods, sample, count, time)
   List.filled_by(methods.size, i => {
-    report.Row { method: methods[i], speed: speeds[i], spread: spreads.get(methods[i], count) }
+    report.TimedRow { method: methods[i], speed: speeds[i], spread: spreads.get(methods[i], count) }
   })
 }
 
@@ -183,7 +183,7 @@ fn main() -> u8 {
   for index, count in options.buckets {
     rows = compare_methods(sample, spreads, count, options.time else default_time)
     gap = if index > 0 { "\n" } else { "" }
-    io.write_stdout(gap + report.section(sample, count, rows)) catch e {
+    io.write_stdout(gap + report.timed_table(sample, count, rows)) catch e {
       return report_lost_output(e)
     }
   }

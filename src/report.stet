@@ -7,15 +7,15 @@ import ./root { Root }
 import ./samples { Sample, SampleSize }
 import ./speed { Speed }
 import ./spread { Spread }
-import ./verdicts { Advice, DistinctCount }
+import ./verdicts { Advice, DistinctCount, JudgedRow }
 
-pub data Row { method: Method, speed: Speed, spread: Spread }
+pub data TimedRow { method: Method, speed: Speed, spread: Spread }
 
 // A heading and a table, for one bucket count.
-pub fn section(sample: Sample, count: BucketCount, rows: [Row]) -> Text {
+pub fn timed_table(sample: Sample, count: BucketCount, rows: [TimedRow]) -> Text {
   header: List<Text> = ["method", "ns/hash", "noise", "min", "max", "empty", "std dev"]
   alignments = List<unicode.Align>.filled_by(header.size, i => if i == 0 { :left } else { :right })
-  body = rows.map(row => cells(sample, count, row))
+  body = rows.map(row => timed_cells(sample, count, row))
   heading(sample, count) + unicode.format_table([header] + body, alignments)
 }
 
@@ -26,7 +26,7 @@ fn heading(sample: Sample, count: BucketCount) -> Text {
   "{sizes}: mean {mean}, std dev {deviation} if random\n"
 }
 
-fn cells(sample: Sample, count: BucketCount, row: Row) -> List<Text> {
+fn timed_cells(sample: Sample, count: BucketCount, row: TimedRow) -> List<Text> {
   [
     row.method.label,
     figure(row.speed.nanoseconds),
@@ -53,7 +53,7 @@ fn judged_section(distinct: DistinctCount, judged: Section) -> Text {
     + advice_line(judged.advice)
 }
 
-fn judged_cells(distinct: DistinctCount, row: verdicts.Row) -> List<Text> {
+fn judged_cells(distinct: DistinctCount, row: JudgedRow) -> List<Text> {
   // With all 2^32 hashes in one bucket, this sum doesn't fit in an Int.
   all_probes = Integer.from_int(row.pairs).add_int(distinct)
   [

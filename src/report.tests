@@ -26,13 +26,13 @@ test "a deviation of exactly 1 isn't shown as if it were just below" {
 }
 
 test "each figure is in its own column" {
-  row = Row {
+  row = TimedRow {
     method: :multiply_shift,
     speed: Speed { nanoseconds: 0.08125, noise: 0.12 },
     spread: Spread { min_load: 0, max_load: 1500, empty_buckets: 3, sum_of_squares: 1_170_157 },
   }
 
-  expect section(:random(10_000, 1), 100, [row]) == """
+  expect timed_table(:random(10_000, 1), 100, [row]) == """
     10,000 hashes in 100 buckets: mean 100, std dev 9.95 if random
     method          ns/hash  noise  min    max  empty  std dev
     multiply-shift   0.0813    12%    0  1,500      3     41.3

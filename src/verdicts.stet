@@ -12,7 +12,7 @@ pub type Advice = use(Method) | least_skewed(Method) | too_few
 // for one very long chain.
 pub data Bounds { distinct: DistinctCount, limit: Int, cap: Int }
 
-pub data Row { method: Method, pairs: Int, max_load: Int, verdict: Verdict }
+pub data JudgedRow { method: Method, pairs: Int, max_load: Int, verdict: Verdict }
 
 // Whether `pairs` is at most (T + 5√(T(n − 1))) / n, where T is D(D − 1) / 2.
 spec fn is_within_chance(pairs: Int, distinct: Int, count: Int) -> Bool {
@@ -57,7 +57,7 @@ proof fn fewer_are_within_chance(fewer: Int, pairs: Int, distinct: Int, count: B
   }
 }
 
-pub spec fn Row.has_its_verdict(self, bounds: Bounds) -> Bool {
+pub spec fn JudgedRow.has_its_verdict(self, bounds: Bounds) -> Bool {
   could_fail = bounds.limit < bounds.distinct * (bounds.distinct - 1) / 2
   match @verdict {
     :fair => could_fail and @pairs <= bounds.limit and @max_load <= bounds.cap
@@ -71,7 +71,7 @@ spec fn is_as_cheap(method: Method, other: Method) -> Bool {
   method == other or method is :mask or other is :modulo
 }
 
-pub spec fn Advice.follows_from(self, rows: [Row]) -> Bool {
+pub spec fn Advice.follows_from(self, rows: [JudgedRow]) -> Bool {
   is_known = every row in rows { row.verdict is not :unknown }
   match self {
     :use(method) => is_known
@@ -134,7 +134,7 @@ pub fn Bounds.verdict(self, pairs: Int, max_load: Int) -> Verdict {
   if pairs > @limit { :skewed } else if max_load > @cap { :crowded } else { :fair }
 }
 
-pub fn advice(rows: [Row]) -> Advice {
+pub fn advice(rows: [JudgedRow]) -> Advice {
   require rows.size >= 1
   claim result.follows_from(rows)
 

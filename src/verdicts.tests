@@ -55,7 +55,7 @@ fn advice_for(pairs: [Int], distinct: DistinctCount = 100, crowded: [Method] = [
   bounds = Bounds { distinct, limit: 10, cap: 2 }
   advice(List.filled_by(pairs.size, i => {
     max_load = if crowded.has(Method.all[i]) { 3 } else { 2 }
-    Row {
+    JudgedRow {
       method: Method.all[i],
       pairs: pairs[i],
       max_load,
