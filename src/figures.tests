@@ -1,6 +1,7 @@
 // The report's figures, against what algebra gives for sequences of any length.
 import big { Integer }
 import sim
+import ./inputs { any_up_to }
 import ./reduce { BucketCount, hash_space }
 import ./report
 import ./samples { Sample, SampleSize }
@@ -37,11 +38,8 @@ fn expect_figures(size: SampleSize, step: u32, count: BucketCount, square: Integ
   expect_figure(words[words.size - 1], square, count)
 }
 
-// As likely to have a few bits as many.
-fn any_up_to(limit: Int, bits: Int) -> Int { 1 + Sim.below(max(1, limit >> Sim.below(bits))) }
-
 test "the figures are right if one bucket gets every hash" (_run: u64) {
-  (size, count) = (any_up_to(Int.max_value(), 63), any_up_to(hash_space, 33))
+  (size, count) = (any_up_to(Int.max_value(), 63), any_up_to(hash_space))
   expect_figures(size, 0, count, product(size, size).mul_int(count - 1))
 }
 

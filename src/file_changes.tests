@@ -2,7 +2,15 @@
 import io
 import sim
 import server/scenarios { CommandResult, main_host, run_command, write_file }
-import ./hash_file { print_hashes }
+import ./hash_file
+import ./plain { hashes_of }
+
+// A program that splits even a small file, and prints its hashes or why it has none.
+fn print_hashes() -> u8 {
+  sample = hash_file.read_hashes("hashes", 4, min_bytes: 1) catch e { return io.report(1, "{e}") }
+  Console.print("{hashes_of(sample)}")
+  0
+}
 
 test "a file that's cut short at any point gives its new hashes or an error" with scenarios {
   // The long line takes in two of the places where the file would be split.

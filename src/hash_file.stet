@@ -29,9 +29,9 @@ spec fn was_given(contents: [u8]) -> Bool {
     and every io.stdin() returned input { io.holds(input.name, contents) }
 }
 
-// Reads standard input if there's no path.
-pub fn read_hashes(path: Path?, workers: Int) -> Sample {
-  require workers >= 1
+// Reads standard input if there's no path. A file gets at most one part for every `min_bytes`.
+pub fn read_hashes(path: Path?, workers: Int, min_bytes: Int = min_part_bytes) -> Sample {
+  require workers >= 1, min_bytes >= 1
   claim never uses files except [files.read]
 
   // However long a line is, a reader is never asked to hold more than its next few bytes.
@@ -45,7 +45,7 @@ pub fn read_hashes(path: Path?, workers: Int) -> Sample {
 
   opened = if path is some(name) { some(io.open(name)) } else { io.open_stdin() }
   parts: List<Part> = match opened {
-    some(file) => read_unchanged(file, workers, min_part_bytes)
+    some(file) => read_unchanged(file, workers, min_bytes)
     none => [Part.read(io.stdin(), max_listed_hashes)]
   }
 

@@ -1,8 +1,7 @@
 import ./groups { Groups }
+import ./inputs { SmallCount }
 import ./plain { hashes_of, plain_stuck_bits }
 import ./reduce { Method, hash_space }
-
-type SmallCount = Int where 1 <= it <= 40
 
 // Looks at every pair of different hashes.
 fn plain_pairs(method: Method, hashes: [u32], count: BucketCount) -> Int {

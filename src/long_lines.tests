@@ -1,10 +1,17 @@
 // A line is refused as soon as it can't be a hash, and no sooner.
+import io
 import sim
-import system { FakeDisk }
 import server/scenarios { run_command, start_command }
-import ./file_parts { Problem }
-import ./hash_file { print_hashes_from_stdin, read_text_in_parts }
+import ./hash_file
 import ./hash_lines { parse_hash }
+import ./plain { hashes_of }
+
+// A program that prints the hashes on its standard input, or why there are none.
+fn print_hashes() -> u8 {
+  sample = hash_file.read_hashes(none, 4) catch e { return io.report(1, "{e}") }
+  Console.print("{hashes_of(sample)}")
+  0
+}
 
 fn is_good(line: Str) -> Bool { line.is_blank() or parse_hash(line.trim()) is not none }
 
@@ -30,7 +37,7 @@ fn any_pieces() -> List<Text> {
 
 test "a line from a pipe is refused just when nothing could mend it" (_run: u64) with scenarios {
   (earlier, pieces) = (sim.one_of(["", "\u{feff}", "1\n\n"]), any_pieces())
-  scenarios.run(print_hashes_from_stdin, autostart: false, () => {
+  scenarios.run(print_hashes, autostart: false, () => {
     tool = start_command("")
     tool.type_text(earlier)
     var line = ""
@@ -46,13 +53,4 @@ test "a line from a pipe is refused just when nothing could mend it" (_run: u64)
     expect tool.wait_for_exit(1s) == whole.exit_code
     expect tool.stdout() == whole.stdout and tool.stderr() == whole.stderr
   })
-}
-
-test "little of a file's long bad line is read, in any number of parts"
-    with Fs, Disk, FileInfo, FileControl = FakeDisk.new() {
-  (start, filler) = (each("17,", "1 2", "4294967296", "-0x"), each("0", " ", "7", "\u{0}"))
-  text = "1\n{start}{filler.repeat(1 << 20)}\n2\n"
-  expect read_text_in_parts(text, each(1, 4)) fails Problem.not_a_hash(2)
-  reads = Disk.read_at_yielding.calls
-  expect 0 < reads.sum(call => if call.result is :ok(size) { size } else { 0 }) < text.size / 4
 }

@@ -125,7 +125,7 @@ SequenceOptions is cli.Cli { hashes as "-n --hashes N", step as "--step STEP" }
 fn load_sample(source: Source) -> Sample {
   claim if succeeds {
     match source {
-      :file(_) => any hash_file.read_hashes(_, _) returned sample { identical(sample, result) }
+      :file(_) => any hash_file.read_hashes(_, _, _) returned sample { identical(sample, result) }
       :random(asked) =>
         result is :random(size, seed) and size == asked.hashes and seed == asked.seed
       :sequence(asked) =>

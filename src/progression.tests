@@ -1,4 +1,5 @@
 import sim
+import ./inputs { any_up_to }
 import ./plain { as_float, plain_totals }
 import ./samples { SampleSize }
 
@@ -13,9 +14,6 @@ fn expect_plain_totals(size: SampleSize, step: u32, count: BucketCount) {
     expect terms.totals(method, count) == plain_totals(method, hashes, count)
   }
 }
-
-// As likely to have a few bits as many.
-fn any_up_to(limit: Int) -> Int { 1 + Sim.below(max(1, limit >> Sim.below(33))) }
 
 test "a sequence that doesn't wrap matches a plain count" (extra_hashes: u8) {
   size = Int(extra_hashes) + 1

@@ -1,7 +1,6 @@
+import ./inputs { SmallCount }
 import ./plain { as_float }
 import ./reduce { hash_space }
-
-type SmallCount = Int where 1 <= it <= 40
 
 // Counts each bucket's hashes in turn, and finds the deviation by another formula.
 fn expect_plain_spread(method: Method, hashes: samples.Hashes, count: BucketCount) {

@@ -1,6 +1,5 @@
 import sim
-
-type SmallCount = Int where 1 <= it <= 40
+import ./inputs { SmallCount }
 
 fn expect_plain_report(sample: Sample, counts: [BucketCount]) {
   survey = run(sample, counts, 3)
