@@ -1,11 +1,12 @@
 #!/bin/sh
 # Runs large samples through the built program, where it uses threads and vector instructions.
 set -eu
+. "$(dirname "$0")/helpers.sh"
 
 # Prints the report without its times.
 spreads() {
   "$PROGRAM" -t 1ms -b 12 -b 1000 -b 1024 -b 1000003 -b 1048576 -b 16777216 -b 100000007 "$@" > out
-  awk '/%/ { $2 = ""; $3 = "" } { $0 = $0; $1 = $1; print }' out
+  without_times out
 }
 
 # A file's hashes are counted, while the same ones as a sequence are worked out by arithmetic.
@@ -24,7 +25,7 @@ cat decimal | spreads file - | diff expected -
 edges() {
   "$PROGRAM" -t 1ms -b 1 -b 2 -b 511 -b 512 -b 513 -b 65535 -b 1048577 -b 2097152 -b 2097153 \
     -b 2097664 -b 4194305 -b 384000127 -b 384000128 -b 4294967295 -b 4294967296 "$@" > out
-  awk '/%/ { print $1, $4, $5, $6, $7 }' out
+  rows_without_times out
 }
 
 edges sequence -n 3000000 --step 1431 > expected
@@ -61,7 +62,7 @@ END
 
 # The widest tables that are swept, against the plain count too.
 "$PROGRAM" -t 1ms -b 4294967296 -b 4294967295 random -n 40000000 > out
-awk '/%/ { print $1, $4, $5, $6, $7 }' out > rows
+rows_without_times out > rows
 diff - rows <<END
 modulo 0 4 4,255,152,895 0.0965
 multiply-shift 0 4 4,255,152,895 0.0965

@@ -1,11 +1,12 @@
 #!/bin/sh
 # Runs sequences of more than 2^32 hashes through the built program, where it uses threads.
 set -eu
+. "$(dirname "$0")/helpers.sh"
 
 # Prints the rows without their times.
 spreads() {
   timeout 120 "$PROGRAM" -t 1ms "$@" > out
-  awk '/%/ { print $1, $4, $5, $6, $7 }' out
+  rows_without_times out
 }
 
 # These rows are from reducing and counting every hash.

@@ -2,11 +2,12 @@
 # Runs a signed dump of 20 million hashes through the built program, where it uses threads and
 # vector instructions. The same hashes as a sequence are worked out by arithmetic.
 set -eu
+. "$(dirname "$0")/helpers.sh"
 
 # Prints the report without its times, and then the judgement and its exit code.
 answers() {
   "$PROGRAM" -t 1ms -b 1000 -b 1024 -b 1000003 "$@" > out
-  awk '/%/ { $2 = ""; $3 = "" } { $0 = $0; $1 = $1; print }' out
+  without_times out
   "$PROGRAM" --judge -b 1000 -b 1024 -b 1000003 "$@" || echo "exit $?"
 }
 
