@@ -1,4 +1,5 @@
-// The hashes to reduce. A generated sample is never stored, so it can be larger than memory.
+// The hashes to reduce. A generated sample is made a block at a time as it's read, so it takes no
+// memory itself. Grouping or sorting its hashes stores them, and so does judging random ones.
 import random
 import cpu/simd512
 import ./groups { Groups }

@@ -1,5 +1,6 @@
 // How evenly a method fills the buckets. A bucket's load is the number of hashes that land in it.
-// This is the plain count, which says what the quicker ways in survey.stet have to report.
+// This is the plain count, which says what the quicker ways in survey.stet have to report. Real
+// runs use it too, for a table with far more buckets than hashes (plan.stet).
 part proofs/spread
 
 import big { Integer }

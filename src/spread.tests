@@ -22,9 +22,9 @@ test "matches a plain count" (method: Method, hashes: samples.Hashes, count: Sma
   expect_plain_spread(method, hashes, count)
 }
 
-test "matches a plain count over several blocks" {
+test "matches a plain count over several blocks, with fewer buckets than hashes or more" {
   hashes = List.filled_by(block_size + 52, i => u32(i * i) *% 0x9e37_79b9)
-  expect_plain_spread(each(Method.all), hashes, each(16, hashes.size / 2, hashes.size / 2 + 1))
+  expect_plain_spread(each(Method.all), hashes, each(16, 1051, 3000))
 }
 
 fn deviation_of(method: Method, sample: Sample, count: BucketCount) -> F64 {

@@ -1,6 +1,6 @@
 import big { Integer }
 
-test "the ticket's limits" {
+test "known limits, from two hashes to all 2^32" {
   expect [limit(12, 7), limit(12, 4), limit(2, 1), limit(2, 1000)] == [25, 36, 3, 2]
   expect limit(1_000_000, 1009) == 495_650_893
   expect limit(hash_space, 3) == 3_074_457_352_060_709_547
