@@ -45,9 +45,7 @@ pub proof fn repeats_each_period(step: Size, modulus: BucketCount, a: Int, b: In
   (i, j) = (min(a % period, b % period), max(a % period, b % period))
   whole_periods_are_dropped(step, modulus, period, step / common, a)
   whole_periods_are_dropped(step, modulus, period, step / common, b)
-  if step == 0 {
-    gcd_with_zero(modulus)
-  } else if i < j and i * step % modulus == j * step % modulus {
+  if step > 0 and i < j and i * step % modulus == j * step % modulus {
     no_shorter_period(step, modulus, j - i, j * step / modulus - i * step / modulus)
   }
 }

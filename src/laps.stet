@@ -74,6 +74,7 @@ fn Laps.in_turn(self, chains: BucketCount, start: Int, end: Int) -> Totals {
   (shortest, longer_chains) = (@cycle.period / chains, @cycle.period % chains)
   var totals = Totals {}
   for chain in start..end {
+    // The totals are those of the chains so far.
     invariant totals.tally() == tally(all[start..chain])
 
     proof chain_has_a_share(self, :modulo, chains, chain)

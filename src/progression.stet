@@ -48,6 +48,7 @@ fn Progression.in_turn(self, buckets: Int) -> Totals {
   edges = [0, min(more_terms, more_extra), max(more_terms, more_extra), buckets]
   var totals = Totals {}
   for i in 0..3 {
+    // Between two edges, every bucket has the same load.
     invariant totals.tally() == tally(@dealt(buckets)[..edges[i]])
 
     terms = @terms() / buckets + Int(edges[i] < more_terms)

@@ -45,8 +45,6 @@ pub proof fn bounds_are_unique(a: Bounds, b: Bounds, distinct: Int, count: Bucke
   require a.are_for(distinct, count), b.are_for(distinct, count)
   claim a == b
 
-  prove is_within_cap(a.cap, distinct, count) and is_within_cap(b.cap, distinct, count)
-
   fewer_are_within_chance(a.limit - 1, b.limit - 2, distinct, count)
   fewer_are_within_chance(b.limit - 1, a.limit - 2, distinct, count)
 }

@@ -19,5 +19,3 @@ proof fn no_shorter_period(step: Size, modulus: BucketCount, steps: Int, turns: 
     no_shorter_period(step, modulus, modulus % steps, step - times * turns)
   }
 }
-
-proof fn gcd_with_zero(number: BucketCount) { claim number.gcd(0) == number }

@@ -30,12 +30,4 @@ proof fn one_section_is_right(a: Section, b: Section, hashes: [u32], count: Buck
 proof fn right_section_keeps_in_bounds(section: Section, hashes: [u32]) {
   require section.is_for(hashes, section.count)
   claim section.keeps_in_bounds(hashes)
-
-  prove every row in section.rows {
-    if row.verdict is :fair {
-      every load in loads(row.method, hashes, section.count) { load <= section.bounds.cap }
-    }
-  } by {
-    prove every load in loads(row.method, hashes, section.count) { load <= section.bounds.cap }
-  }
 }

@@ -45,7 +45,6 @@ proof fn term_has_its_turn(all: Laps, term: Int, index: Int) {
 
   (factor, inverse) = (Int(all.cycle.step / all.cycle.gap), Int(all.inverse))
   scaling_keeps_the_remainder(all, factor * inverse)
-  prove all.cycle.step * inverse % hash_space == all.cycle.gap
   inverse_undoes(term, inverse, factor, all.cycle.period)
   remainder_multiplies(index, factor, all.cycle.period)
 }

@@ -13,11 +13,7 @@ proof fn is_the_sequence(all: Progression) {
   claim all.hashes() == all.cycle.hashes()
 
   cycle = all.cycle
-  prove cycle.size == cycle.laps * all.terms() + cycle.extra
-  prove every i in 0..cycle.size { all.term(i % all.terms()) == i * cycle.step % hash_space } by {
-    prove i % all.terms() == i % cycle.period
-    cycles.repeats_each_period(cycle.step, hash_space, i, i % cycle.period)
-  }
+  prove every i in 0..cycle.size { all.term(i % all.terms()) == i * cycle.step % hash_space }
 }
 
 // How many of the first terms land in this bucket.
