@@ -101,7 +101,7 @@ pub fn run(sample: Sample, counts: [BucketCount], cores: Int) -> Survey {
   found = count_tables(sample, ways, workers)
   var spreads = Spreads()
   for count, way in ways {
-    // Without this, the search is slow.
+    // Each count is still to come, or has both its spreads.
     invariant every each in counts {
       _rest.has(each) or (spreads.has((:modulo, each)) and spreads.has((:multiply_shift, each)))
     }
